@@ -1,0 +1,56 @@
+// A floor plan puts desks and mailing lists on a honeycomb, and a list has everyone who sits next
+// to it. So lists overlap, and yet the wires that join them to their members never cross.
+//
+//     o # A     # is a list, o answers exactly one message, and a answers anything.
+//      o a      A capital is someone who has just written.
+//     o # o
+import ./office { Colleague, Office }
+
+// Neighbors in a row are two columns apart, and each row is shifted by one column from the last.
+pub data Spot { column: Int, row: Int }
+
+pub data Floor {
+  // Where each person sits, and where each list is drawn.
+  desks: List<Spot>,
+  hubs: List<Spot>,
+  // The office just before the messages that the player arrives to find.
+  opening: Office,
+}
+
+pub fn Spot.is_next_to(self, other: Spot) -> Bool {
+  gap = ((@column - other.column).abs(), (@row - other.row).abs())
+  gap == (2, 0) or gap == (1, 1)
+}
+
+// People and lists are each numbered in reading order.
+pub fn Floor.new(plan: Str) -> Floor {
+  var hubs = List<Spot>(), seats = List<(Spot, u8)>()
+  for row, line in plan.lines() {
+    for column, mark in line.bytes {
+      match mark {
+        ' ' => continue
+        '#' => hubs.push(Spot { column, row })
+        'o' | 'O' | 'a' | 'A' => seats.push((Spot { column, row }, mark))
+        else => panic("a floor plan has an unknown mark")
+      }
+    }
+  }
+
+  colleagues = seats.map(((desk, mark)) => colleague_at(desk, mark, hubs))
+  Floor { desks: seats.map(seat => seat.0), hubs, opening: Office { colleagues } }
+}
+
+fn colleague_at(desk: Spot, mark: u8, hubs: [Spot]) -> Colleague {
+  var lists = List<Size>()
+  for list, hub in hubs {
+    if hub.is_next_to(desk) { lists.push(list) }
+  }
+
+  Colleague {
+    habit: if mark is 'a' | 'A' { :answers_anything } else { :answers_exactly_one },
+    lists,
+    unread: if mark is 'A' | 'O' { 1 } else { 0 },
+  }
+}
+
+pub fn Floor.start(self) -> Office { @opening.after_replies() }
