@@ -1,0 +1,41 @@
+// A storm is one puzzle, with the names of the people and lists in it.
+import ./floor { Floor }
+import ./office { Move }
+
+pub data Storm {
+  number: Int,
+  subject: Text,
+  // The email that started it all.
+  body: Text,
+  advice: Text,
+  floor: Floor,
+  // The fewest moves that end it.
+  par: Size,
+}
+
+pub const list_names: List<Text> = ["kitchen", "sales", "design", "legal", "social", "payroll"]
+
+// Each habit has its own names, so that a colleague behaves the same way in every storm.
+const eager_names: List<Text> = [
+  "Gary", "Pam", "Raj", "Deb", "Chad", "Lulu", "Vic", "Trish", "Bob", "Gigi", "Max", "Dot", "Hank",
+  "Cleo",
+]
+
+const picky_names: List<Text> = [
+  "Ana", "Ben", "Mei", "Omar", "Ines", "Kofi", "Zoe", "Sven", "Noor", "Theo", "Yuki", "Luis", "Fay",
+  "Ivan",
+]
+
+pub fn Storm.name_of(self, person: Size) -> Text {
+  colleagues = @floor.opening.colleagues
+  habit = colleagues[person].habit
+  rank = colleagues[..person].count(other => other.habit == habit)
+  if habit == :answers_anything { eager_names[rank] } else { picky_names[rank] }
+}
+
+pub fn Storm.describe(self, move: Move) -> Text {
+  match move {
+    :write(list) => "Write to {list_names[list]}"
+    :remove(person, list) => "Remove {@name_of(person)} from {list_names[list]}"
+  }
+}
