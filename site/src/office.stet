@@ -36,8 +36,19 @@ pub fn Colleague.hears(self, sender: Colleague) -> Bool {
   @lists.any(list => sender.lists.has(list))
 }
 
-pub fn Office.provoked_count(self) -> Size {
-  @colleagues.count(colleague => colleague.is_provoked())
+pub fn Office.members(self, list: Size) -> List<Size> {
+  @everyone_who(colleague => colleague.lists.has(list))
+}
+
+pub fn Office.provoked(self) -> List<Size> { @everyone_who(colleague => colleague.is_provoked()) }
+
+fn Office.everyone_who(self, fits: fn(Colleague) -> Bool) -> List<Size> {
+  var people = List<Size>()
+  for person, colleague in @colleagues {
+    if fits(colleague) { people.push(person) }
+  }
+
+  people
 }
 
 pub fn Office.is_silent(self) -> Bool {

@@ -26,6 +26,10 @@ const picky_names: List<Text> = [
   "Ivan",
 ]
 
+pub fn staff_number(name: Str) -> Size {
+  (eager_names + picky_names).find(name) else panic("nobody has that name")
+}
+
 pub fn Storm.name_of(self, person: Size) -> Text {
   colleagues = @floor.opening.colleagues
   habit = colleagues[person].habit

@@ -1,0 +1,18 @@
+.app { display: flex; flex-direction: column; height: 100dvh; min-height: 38rem; max-width: 100rem; margin: auto; padding: 0 1rem 1rem }
+
+header { display: flex; align-items: center; gap: 0.5rem; padding: 0.6rem 0 }
+h1 { margin: 0 auto 0 0; font-size: 1.65rem; color: var(--ink); white-space: nowrap }
+
+main { flex: 1; min-height: 0; display: grid; grid-template: minmax(0, 1fr) / minmax(0, 1fr) 22rem; gap: 1rem }
+
+.stage { display: flex; flex-direction: column; background: var(--sheet); border: 2px solid var(--ink); border-radius: 1rem; overflow: clip }
+.floor { position: relative; flex: 1; min-height: 0; padding: 0.5rem; background: radial-gradient(var(--rule) 1px, transparent 1.5px) center / 22px 22px }
+
+@media (max-width: 899px) {
+  .app { height: auto; padding: 0 0.5rem 0.5rem }
+  header { gap: 0.15rem }
+  header img { width: 1.75rem }
+  h1 { font-size: 1.15rem; white-space: normal }
+  main { display: flex; flex-direction: column }
+  .floor { flex: none; height: clamp(22rem, 100dvh - 21rem, 44rem); padding: 0.25rem }
+}

@@ -1,0 +1,57 @@
+// Draws the office. Each list is a colored rug, with a hub that's wired to each of its members.
+import icons { Icon }
+import ./layout { Layout, Point }
+import ./office { Office }
+import ./person { Person }
+import ./session
+import ./storm { list_names }
+
+var is_narrow = false
+
+live plan = Layout(session.storm.floor, @is_narrow)
+
+task follow_window {
+  loop {
+    @is_narrow = Window.size().0 < 600
+    await Window.wait_for(["resize"])
+  }
+}
+
+pub view Board() {
+  <svg
+    class="board"
+    viewBox="{-@plan.width / 2.0} {-@plan.height / 2.0} {@plan.width} {@plan.height}"
+    role="group"
+    aria-label="The office"
+  >
+    for list in 0..@plan.hubs.size { <Rug list={list}/> }
+    for list in 0..@plan.hubs.size { <MailingList list={list}/> }
+    for number, colleague in session.shown.colleagues key number {
+      <Person name={session.storm.name_of(number)} colleague={colleague} at={@plan.desks[number]}/>
+    }
+  </svg>
+}
+
+fn line(from: Point, to: Point) -> Text { "M{from.x} {from.y}L{to.x} {to.y}" }
+
+view Rug(list: Size) {
+  live spokes =
+    session.shown.members(list).map(member => line(@plan.hubs[list], @plan.desks[member]))
+
+  <path class="rug list-{list}" d={@spokes.join("")}/>
+}
+
+view MailingList(list: Size) {
+  live hub = @plan.hubs[list]
+
+  <g class="list-{list}">
+    for member in session.shown.members(list) {
+      <path class="wire" d={line(@hub, @plan.desks[member])}/>
+    }
+    <g class="hub" transform="translate({@hub.x} {@hub.y})">
+      <circle r="46"/>
+      <Icon name={icons.mail} x="-14" y="-31" width="28" height="28"/>
+      <text y="12">{list_names[list]}</text>
+    </g>
+  </g>
+}
