@@ -1,5 +1,6 @@
 import widgets/tooltips
 import ./board { Board }
+import ./controls { Controls }
 
 view Page() {
   <div class="app light">
@@ -10,6 +11,7 @@ view Page() {
     <main>
       <section class="stage" aria-label="Game">
         <div class="floor"><Board/></div>
+        <Controls/>
       </section>
     </main>
     <tooltips.Tooltips/>

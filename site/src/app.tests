@@ -1,5 +1,7 @@
 import test_tabs { css, open_tab, wait }
 
+import ./helpers { press, report }
+
 with test_tabs
 
 test "the first storm shows each person's habit, mail and mood" {
@@ -10,4 +12,47 @@ test "the first storm shows each person's habit, mail and mood" {
   expect tab.texts(css(".resting .name")) == ["Gary"]
   expect tab.texts(css(".typing .unread")) == ["1", "1", "1", "1", "1"]
   expect tab.count(css(".wire")) == 6
+}
+
+test "one message silences the first storm, and Undo brings it back" {
+  tab = open_tab("/")
+  expect tab.is_disabled("Undo")
+  press(tab, "Write to kitchen")
+  expect report(tab)[0] == "Total silence, in 1 move."
+  expect tab.count(css(".typing")) == 0 and tab.is_disabled("Write to kitchen")
+  press(tab, "Undo")
+  expect report(tab)[0] == "5 colleagues are typing…"
+}
+
+test "a removal cuts one wire, and the leaver's reply reaches nobody" {
+  tab = open_tab("/")
+  press(tab, "Remove Ana from kitchen")
+  expect tab.attribute(css(".wire.cut"), "d") == "M0 0L85 -147"
+  expect not tab.is_visible("Remove Ana from kitchen")
+  expect tab.texts(css(".unread")) == ["4", "3", "3", "3", "3"]
+  expect report(tab)[0] == "1 colleague is typing…"
+  press(tab, "Restart")
+  expect tab.is_visible("Remove Ana from kitchen") and tab.count(css(".wire.cut")) == 0
+}
+
+test "the page says endless only once a round has repeated" {
+  tab = open_tab("/")
+  tab.click("Step away")
+  wait(800ms)
+  expect report(tab)[1] == "It's round 1, and nothing has repeated since you left."
+  expect not tab.screen().lower_ascii().contains("endless")
+  expect tab.is_disabled("Write to kitchen")
+  wait(1m)
+  expect report(tab)
+    == ["Left alone, this storm is endless.", "Round 2 is exactly the same as round 0."]
+}
+
+test "coming back keeps the moves, and stops the rounds" {
+  tab = open_tab("/")
+  press(tab, "Remove Ana from kitchen")
+  tab.click("Step away")
+  for label in each(["Undo"][..], ["Skip ahead", "Back to your desk"][..]) { tab.click(label) }
+  wait(1m)
+  expect report(tab)[0] == "1 colleague is typing…"
+  expect tab.count(css(".wire.cut")) == 1
 }

@@ -7,3 +7,13 @@
 .hub { color: white }
 .hub > circle { fill: var(--list); stroke: white; stroke-width: 4; filter: drop-shadow(0 4px 0 #27243a40) }
 .hub text { fill: white; font-size: 19px; font-weight: 700; text-anchor: middle; dominant-baseline: central }
+
+.wire.cut { stroke-width: 4; stroke-dasharray: 0 11; opacity: 0.5 }
+.scissors { color: var(--list) }
+.scissors > circle { fill: white; stroke: var(--list); stroke-width: 2.5 }
+
+.move { cursor: pointer; outline: none; touch-action: manipulation; -webkit-tap-highlight-color: transparent }
+.move[aria-disabled="true"] { cursor: default }
+.move[aria-disabled="true"] .scissors { opacity: 0 }
+.move:focus-visible g > circle { stroke: var(--ink); stroke-width: 5 }
+.hub, .scissors { transition: scale 0.12s, opacity 0.2s }

@@ -1,7 +1,7 @@
 // Draws the office. Each list is a colored rug, with a hub that's wired to each of its members.
 import icons { Icon }
 import ./layout { Layout, Point }
-import ./office { Office }
+import ./office { Move }
 import ./person { Person }
 import ./session
 import ./storm { list_names }
@@ -45,13 +45,47 @@ view MailingList(list: Size) {
   live hub = @plan.hubs[list]
 
   <g class="list-{list}">
-    for member in session.shown.members(list) {
-      <path class="wire" d={line(@hub, @plan.desks[member])}/>
+    // Someone who's been removed keeps a cut wire.
+    for member in session.storm.floor.opening.members(list) {
+      <path
+        class="wire"
+        class.cut={not session.shown.allows(:remove(member, list))}
+        d={line(@hub, @plan.desks[member])}
+      />
     }
-    <g class="hub" transform="translate({@hub.x} {@hub.y})">
-      <circle r="46"/>
-      <Icon name={icons.mail} x="-14" y="-31" width="28" height="28"/>
-      <text y="12">{list_names[list]}</text>
-    </g>
+    <MoveButton move={:write(list)} at={@hub}>
+      <g class="hub">
+        <circle r="46"/>
+        <Icon name={icons.mail} x="-14" y="-31" width="28" height="28"/>
+        <text y="12">{list_names[list]}</text>
+      </g>
+    </MoveButton>
+    for member in session.game.office().members(list) {
+      <MoveButton move={:remove(member, list)} at={@hub.toward(@plan.desks[member], 0.44)}>
+        <circle r="28" fill="transparent"/>
+        <g class="scissors">
+          <circle r="15"/>
+          <Icon name={icons.scissors} x="-9" y="-9" width="18" height="18"/>
+        </g>
+      </MoveButton>
+    }
+  </g>
+}
+
+view MoveButton(move: Move, at: Point, children: view()) {
+  live is_open = session.can_play(move)
+
+  <g
+    class="move"
+    transform="translate({at.x} {at.y})"
+    role="button"
+    tabindex={if @is_open { 0 } else { -1 }}
+    aria-label={session.storm.describe(move)}
+    aria-disabled={not @is_open}
+    on.click={session.play(move)}
+    on.keydown.enter={session.play(move)}
+    on.keydown.space.prevent={session.play(move)}
+  >
+    children()
   </g>
 }

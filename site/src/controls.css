@@ -1,0 +1,21 @@
+/* The height is fixed, so that the office doesn't shift under the pointer when the words change. */
+.controls { display: flex; align-items: center; gap: 0.5rem 1rem; height: 6rem; padding: 0 1rem; background: white; border-top: 2px solid var(--ink); outline: none }
+
+.report { flex: 1; line-height: 1.3 }
+.report strong { font: 700 1.3rem / 1.3 var(--font-heading) }
+.report p { margin: 0.15rem 0 0; font-size: 0.9rem; color: var(--muted-foreground) }
+.won { color: var(--quiet) }
+.lost { color: var(--alarm) }
+
+.buttons { display: flex; gap: 0.4rem }
+.buttons button { min-height: 2.6rem; white-space: nowrap }
+
+@media (max-width: 1199px) {
+  .controls { flex-direction: column; align-items: stretch; gap: 0; height: 8.75rem; padding: 0.6rem }
+  .report strong { font-size: 1.15rem }
+  .buttons button { flex: auto; padding-inline: 0.4rem }
+}
+
+@media (max-width: 419px) {
+  .buttons :global(svg) { display: none }
+}

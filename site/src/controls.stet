@@ -1,0 +1,60 @@
+// The bar under the office, which says what's happening and has the buttons that suit it.
+import icons { Icon }
+import ./session
+
+pub view Controls() {
+  <div class="controls" tabindex="-1">
+    <div class="report" role="status"><Report/></div>
+    <div class="buttons">
+      <button disabled={not session.can_undo} on.click={session.undo()}>
+        <Icon name={icons.undo_2}/>"Undo"
+      </button>
+      <button disabled={not session.can_undo} on.click={session.rewind(0)}>
+        <Icon name={icons.rotate_ccw}/>"Restart"
+      </button>
+      <MainButton/>
+    </div>
+  </div>
+}
+
+view Report() {
+  match session.verdict {
+    :silent => {
+      <strong class="won">
+        "Total silence, in {session.game.moves.size.with_noun("move", "moves")}."
+      </strong>
+    }
+    :endless(since) => {
+      <strong class="lost">"Left alone, this storm is endless."</strong>
+      <p>"Round {session.game.round()} is exactly the same as round {since}."</p>
+    }
+    :raging if session.is_away => {
+      <strong>"You're away from your desk."</strong>
+      <p>"It's round {session.game.round()}, and nothing has repeated since you left."</p>
+    }
+    :raging => {
+      typing = session.game.office().provoked().size
+      <strong>"{typing.with_noun("colleague is", "colleagues are")} typing…"</strong>
+      <p>"Choose a list to write to, or scissors to remove someone."</p>
+    }
+  }
+}
+
+view MainButton() {
+  match session.verdict {
+    :silent => {}
+    :endless(_) => <button class="primary" on.click={session.undo()}>"Back to your desk"</button>
+    :raging if session.is_away => {
+      <button on.click={session.skip_ahead()}><Icon name={icons.fast_forward}/>"Skip ahead"</button>
+    }
+    :raging => {
+      <button
+        class="primary"
+        data-tip="Make no more moves, and see if the storm dies down"
+        on.click={session.step_away()}
+      >
+        <Icon name={icons.coffee}/>"Step away"
+      </button>
+    }
+  }
+}
