@@ -38,8 +38,8 @@ test "a removal cuts one wire, and the leaver's reply reaches nobody" {
 test "the page says endless only once a round has repeated" {
   tab = open_tab("/")
   tab.click("Step away")
-  wait(800ms)
-  expect report(tab)[1] == "It's round 1, and nothing has repeated since you left."
+  wait(1400ms)
+  expect report(tab)[0] == "You're away from your desk."
   expect not tab.screen().lower_ascii().contains("endless")
   expect tab.is_disabled("Write to kitchen")
   wait(1m)

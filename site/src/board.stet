@@ -1,6 +1,7 @@
 // Draws the office. Each list is a colored rug, with a hub that's wired to each of its members.
 import icons { Icon }
 import ./layout { Layout, Point }
+import ./mail { Mail }
 import ./office { Move }
 import ./person { Person }
 import ./session
@@ -29,6 +30,7 @@ pub view Board() {
     for number, colleague in session.shown.colleagues key number {
       <Person name={session.storm.name_of(number)} colleague={colleague} at={@plan.desks[number]}/>
     }
+    <Mail plan={@plan}/>
   </svg>
 }
 

@@ -18,7 +18,7 @@ pub view Controls() {
 }
 
 view Report() {
-  match session.verdict {
+  match session.announced {
     :silent => {
       <strong class="won">
         "Total silence, in {session.game.moves.size.with_noun("move", "moves")}."
@@ -30,8 +30,9 @@ view Report() {
     }
     :raging if session.is_away => {
       <strong>"You're away from your desk."</strong>
-      <p>"It's round {session.game.round()}, and nothing has repeated since you left."</p>
+      <p>"The storm will run until it falls silent or repeats itself."</p>
     }
+    :raging if session.beat != :settled => <strong>"Sending…"</strong>
     :raging => {
       typing = session.game.office().provoked().size
       <strong>"{typing.with_noun("colleague is", "colleagues are")} typing…"</strong>
@@ -41,7 +42,7 @@ view Report() {
 }
 
 view MainButton() {
-  match session.verdict {
+  match session.announced {
     :silent => {}
     :endless(_) => <button class="primary" on.click={session.undo()}>"Back to your desk"</button>
     :raging if session.is_away => {

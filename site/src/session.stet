@@ -1,42 +1,87 @@
 // The storm that's being played, and all that the player can do to it.
-import ./game { Game }
+import ./game { Game, Verdict }
 import ./office { Move }
+import ./round
 import ./story
+
+// A round is played at once, and then acted out in beats. So an interruption can't lose any of it.
+pub type Beat = moving | replying | settled
+
+const move_time = 380ms
 
 pub var storm = story.storms[0]
 pub var game = Game(story.storms[0].floor.start())
 
 // While the player is away, the rounds play themselves.
 pub var is_away = false
+pub var beat = Beat.settled
 
-pub live verdict = @game.verdict()
+live verdict = @game.verdict()
 pub live can_move = @verdict == :raging and not @is_away
 pub live can_undo = @is_away or not @game.moves.is_empty()
-pub live shown = @game.office()
+pub live rounds = round.all(@storm.floor, @game)
+pub live latest = @rounds[@game.round()]
+
+// A storm that goes on for long without the player is acted out faster.
+pub live is_hurried = @game.round() > @game.moves.size + 5
+live reply_time = if @is_hurried { 300ms } else { 600ms }
+
+// The verdict isn't announced until the mail that led to it has landed.
+pub live announced: Verdict = if @beat == :settled { @verdict } else { :raging }
+
+pub live shown = match @beat {
+  :moving => @latest.deciding
+  :replying => @latest.in_flight()
+  :settled => @game.office()
+}
 
 pub fn can_play(move: Move) -> Bool { @can_move and @game.can_play(move) }
 
 pub fn play(move: Move) {
-  if @can_move { _ = @game.play(move) }
+  if @can_move and @game.play(move) { act_out_round() }
+}
+
+action act_out_round() {
+  restart if running
+
+  if @latest.move is not none {
+    @beat = :moving
+    await sleep(move_time)
+  }
+
+  if not @latest.writers().is_empty() {
+    @beat = :replying
+    await sleep(@reply_time)
+  }
+
+  @beat = :settled
+}
+
+fn settle() {
+  act_out_round.stop()
+  @beat = :settled
 }
 
 pub fn step_away() {
   if not @can_move { return }
   @is_away = true
   @game.run_alone()
+  act_out_round()
 }
 
 task run_while_away {
   run while @is_away and @verdict == :raging
 
   loop {
-    await sleep(900ms)
+    await sleep(@reply_time * 3 / 2)
     @game.run_alone()
+    act_out_round()
   }
 }
 
 pub fn skip_ahead() {
   while @is_away and @game.verdict() == :raging { @game.run_alone() }
+  settle()
 }
 
 // Takes back stepping away, or else the last move.
@@ -48,4 +93,5 @@ pub fn undo() {
 pub fn rewind(move_count: Size) {
   @is_away = false
   @game.rewind(move_count)
+  settle()
 }

@@ -1,0 +1,32 @@
+import test_tabs { css, open_tab, wait }
+import ./helpers { report }
+
+with test_tabs
+
+test "the player's message is seen to land before anyone replies" {
+  tab = open_tab("/")
+  tab.click("Write to kitchen")
+  expect tab.count(css(".yours .envelope")) == 6
+  expect tab.texts(css(".unread")) == ["1", "2", "2", "2", "2", "2"]
+  wait(1s)
+  expect tab.count(css(".envelope, .unread")) == 0
+}
+
+test "each of five replies flies to five readers" {
+  tab = open_tab("/")
+  tab.click("Step away")
+  expect tab.count(css(".envelope")) == 25 and tab.count(css(".unread")) == 0
+  wait(700ms)
+  expect tab.texts(css(".unread")) == ["5", "4", "4", "4", "4", "4"]
+}
+
+test "Undo clears the air, and a quick second move isn't lost" {
+  tab = open_tab("/")
+  tab.click("Write to kitchen")
+  tab.click("Undo")
+  expect tab.count(css(".envelope")) == 0 and report(tab)[0] == "5 colleagues are typing…"
+  tab.click("Remove Ana from kitchen")
+  tab.click("Remove Gary from kitchen")
+  wait(1s)
+  expect report(tab)[0] == "Total silence, in 2 moves."
+}
