@@ -17,3 +17,7 @@
 .move[aria-disabled="true"] .scissors { opacity: 0 }
 .move:focus-visible g > circle { stroke: var(--ink); stroke-width: 5 }
 .hub, .scissors { transition: scale 0.12s, opacity 0.2s }
+.aimed .hub { scale: 1.12 }
+.aimed .scissors { scale: 1.45 }
+
+.next-wave { fill: #ffd84d55; stroke: var(--alarm); stroke-width: 3.5; stroke-dasharray: 12 8; pointer-events: none }

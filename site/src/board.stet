@@ -27,6 +27,11 @@ pub view Board() {
   >
     for list in 0..@plan.hubs.size { <Rug list={list}/> }
     for list in 0..@plan.hubs.size { <MailingList list={list}/> }
+    if session.preview is some(forecast) {
+      for next in forecast.next_wave {
+        <circle class="next-wave" cx={@plan.desks[next].x} cy={@plan.desks[next].y} r="70"/>
+      }
+    }
     for number, colleague in session.shown.colleagues key number {
       <Person name={session.storm.name_of(number)} colleague={colleague} at={@plan.desks[number]}/>
     }
@@ -75,16 +80,29 @@ view MailingList(list: Size) {
 }
 
 view MoveButton(move: Move, at: Point, children: view()) {
+  // A finger can't hover, so its first tap shows the forecast and its second makes the move.
+  var is_first_tap = false
   live is_open = session.can_play(move)
+
+  fn choose() {
+    if @is_first_tap { session.aim_at(move) } else { session.play(move) }
+    @is_first_tap = false
+  }
 
   <g
     class="move"
+    class.aimed={@is_open and session.aim == move}
     transform="translate({at.x} {at.y})"
     role="button"
     tabindex={if @is_open { 0 } else { -1 }}
     aria-label={session.storm.describe(move)}
     aria-disabled={not @is_open}
-    on.click={session.play(move)}
+    on.pointerenter={if not event.touch { session.aim_at(move) }}
+    on.pointerleave={if not event.touch { session.stop_aiming_at(move) }}
+    on.focus={session.aim_at(move)}
+    on.blur={session.stop_aiming_at(move)}
+    on.pointerdown={@is_first_tap = event.touch and session.aim != move}
+    on.click={choose()}
     on.keydown.enter={session.play(move)}
     on.keydown.space.prevent={session.play(move)}
   >

@@ -19,3 +19,9 @@
 @media (max-width: 419px) {
   .buttons :global(svg) { display: none }
 }
+
+.for-fingers { display: none }
+
+@media (any-pointer: coarse) {
+  .for-fingers { display: inline; font-weight: 600 }
+}

@@ -33,6 +33,10 @@ view Report() {
       <p>"The storm will run until it falls silent or repeats itself."</p>
     }
     :raging if session.beat != :settled => <strong>"Sending…"</strong>
+    :raging if session.preview is some(forecast) => {
+      <strong>"{session.storm.describe(forecast.move)}?"</strong>
+      <p>{forecast.summary()}<span class="for-fingers">" Tap again to do it."</span></p>
+    }
     :raging => {
       typing = session.game.office().provoked().size
       <strong>"{typing.with_noun("colleague is", "colleagues are")} typing…"</strong>

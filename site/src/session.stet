@@ -1,4 +1,5 @@
 // The storm that's being played, and all that the player can do to it.
+import ./forecast { Forecast }
 import ./game { Game, Verdict }
 import ./office { Move }
 import ./round
@@ -16,6 +17,9 @@ pub var game = Game(story.storms[0].floor.start())
 pub var is_away = false
 pub var beat = Beat.settled
 
+// The move that the player is pointing at.
+pub var aim: Move? = none
+
 live verdict = @game.verdict()
 pub live can_move = @verdict == :raging and not @is_away
 pub live can_undo = @is_away or not @game.moves.is_empty()
@@ -29,15 +33,28 @@ live reply_time = if @is_hurried { 300ms } else { 600ms }
 // The verdict isn't announced until the mail that led to it has landed.
 pub live announced: Verdict = if @beat == :settled { @verdict } else { :raging }
 
+pub live preview: Forecast? = if @aim is some(move) and @beat == :settled and can_play(move) {
+  Forecast(@game.office(), move)
+} else {
+  none
+}
+
 pub live shown = match @beat {
   :moving => @latest.deciding
   :replying => @latest.in_flight()
-  :settled => @game.office()
+  :settled => @preview?.deciding else @game.office()
 }
 
 pub fn can_play(move: Move) -> Bool { @can_move and @game.can_play(move) }
 
+pub fn aim_at(move: Move) { @aim = move }
+
+pub fn stop_aiming_at(move: Move) {
+  if @aim == move { @aim = none }
+}
+
 pub fn play(move: Move) {
+  @aim = none
   if @can_move and @game.play(move) { act_out_round() }
 }
 
@@ -92,6 +109,7 @@ pub fn undo() {
 
 pub fn rewind(move_count: Size) {
   @is_away = false
+  @aim = none
   @game.rewind(move_count)
   settle()
 }

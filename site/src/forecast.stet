@@ -1,0 +1,38 @@
+// What a move would do, so that the player can see before making it.
+import ./office { Move, Office }
+
+pub data Forecast {
+  move: Move,
+  // The office after the move, before anyone has replied.
+  deciding: Office,
+  prevented: List<Size>,
+  provoked: List<Size>,
+  // Those who'd be typing once the round's replies had landed.
+  next_wave: List<Size>,
+}
+
+pub fn Forecast.new(office: Office, move: Move) -> Forecast {
+  deciding = office.after_move(move)
+  (before, after) = (office.provoked(), deciding.provoked())
+  Forecast {
+    move,
+    deciding,
+    prevented: before.filter(person => not after.has(person)),
+    provoked: after.filter(person => not before.has(person)),
+    next_wave: deciding.after_replies().provoked(),
+  }
+}
+
+pub fn Forecast.summary(self) -> Text {
+  replies = @deciding.provoked().size
+  effect = if @move is :write(_) {
+    "Prevents {@prevented.size}, provokes {@provoked.size}. "
+  } else {
+    ""
+  }
+
+  if replies == 0 { return "{effect}Nobody replies." }
+
+  next = if @next_wave.is_empty() { "nobody" } else { "the {@next_wave.size} circled" }
+  "{effect}{replies.with_noun("reply goes", "replies go")} out, setting off {next}."
+}
