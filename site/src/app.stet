@@ -1,6 +1,7 @@
 import widgets/tooltips
 import ./board { Board }
 import ./controls { Controls }
+import ./thread { Thread }
 
 view Page() {
   <div class="app light">
@@ -13,6 +14,7 @@ view Page() {
         <div class="floor"><Board/></div>
         <Controls/>
       </section>
+      <Thread/>
     </main>
     <tooltips.Tooltips/>
   </div>

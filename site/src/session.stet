@@ -24,6 +24,7 @@ live verdict = @game.verdict()
 pub live can_move = @verdict == :raging and not @is_away
 pub live can_undo = @is_away or not @game.moves.is_empty()
 pub live rounds = round.all(@storm.floor, @game)
+pub live reply_counts = @rounds.map(played => played.writers().size)
 pub live latest = @rounds[@game.round()]
 
 // A storm that goes on for long without the player is acted out faster.

@@ -1,0 +1,32 @@
+import test_tabs { css, open_tab }
+import ./helpers { press }
+
+with test_tabs
+
+test "the thread and its figures record each round" {
+  tab = open_tab("/")
+  expect tab.texts(css("aside dd")) == ["0", "1", "1"]
+  press(tab, "Remove Ana from kitchen")
+  press(tab, "Write to kitchen")
+  expect tab.texts(css("aside dd")) == ["2", "1", "7"]
+  expect tab.texts(css("aside h3"))
+    == ["Round 0: 1 reply", "Round 1: 5 replies", "Round 2: 1 reply"]
+  expect tab.is_visible("You removed Ana from kitchen.")
+  expect tab.texts(css(".address")) == [
+    "Gary to kitchen", "Ana to nobody at all", "Ben to kitchen", "Mei to kitchen",
+    "Omar to kitchen", "Ines to kitchen", "You to kitchen", "Gary to kitchen",
+  ]
+  press(tab, "Undo")
+  expect tab.texts(css("aside dd")) == ["1", "1", "6"]
+}
+
+test "the chart has a bar for each round, and joins the two that match" {
+  tab = open_tab("/")
+  for label in ["Remove Ana from kitchen", "Step away", "Skip ahead"] { tab.click(label) }
+
+  // Rounds 1 and 3 differ, since Ana wrote in only the first.
+  expect tab.texts(css(".chart .count")) == ["1", "5", "1", "4", "1"]
+  expect tab.attribute(css(".chart .moved"), "height") == "35"
+  expect tab.attribute(css(".chart .repeat"), "d") == "M80 15V5H144V15"
+  expect tab.texts(css(".chart .match")) == ["Round 4 = round 2"]
+}
