@@ -8,11 +8,21 @@ main { flex: 1; min-height: 0; display: grid; grid-template: minmax(0, 1fr) / mi
 .stage { display: flex; flex-direction: column; background: var(--sheet); border: 2px solid var(--ink); border-radius: 1rem; overflow: clip }
 .floor { position: relative; flex: 1; min-height: 0; padding: 0.5rem; background: radial-gradient(var(--rule) 1px, transparent 1.5px) center / 22px 22px }
 
+.advice { display: flex; align-items: center; gap: 0.8rem; margin: 0; padding: 0.6rem 1rem; background: #fff5cf; border-bottom: 1px solid var(--rule); font-size: 0.95rem; line-height: 1.3 }
+.advice b { flex: none; padding: 0.2rem 0.6rem; border-radius: 1rem; background: var(--ink); color: white; font-size: 0.85rem }
+.waiting { padding: 0 0.45rem; border-radius: 1rem; background: var(--alarm); color: white; font-size: 0.8rem; font-weight: 700 }
+
+.overlay { width: 38rem; border: 2px solid var(--ink) }
+.title { display: flex; align-items: center; justify-content: space-between }
+.title h2 { margin: 0; font-size: 1.5rem }
+
 @media (max-width: 899px) {
   .app { height: auto; padding: 0 0.5rem 0.5rem }
   header { gap: 0.15rem }
   header img { width: 1.75rem }
   h1 { font-size: 1.15rem; white-space: normal }
+  .advice { display: block; padding: 0.5rem 0.6rem; font-size: 0.85rem }
+  .advice b { margin-right: 0.4rem; padding-block: 0.05rem }
   main { display: flex; flex-direction: column }
   .floor { flex: none; height: clamp(22rem, 100dvh - 21rem, 44rem); padding: 0.25rem }
 }

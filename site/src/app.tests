@@ -1,12 +1,11 @@
-import test_tabs { css, open_tab, wait }
+import test_tabs { css, wait }
 
-import ./helpers { press, report }
+import ./helpers { open_storm, press, report }
 
 with test_tabs
 
 test "the first storm shows each person's habit, mail and mood" {
-  tab = open_tab("/")
-  wait(1s)
+  tab = open_storm(1)
   expect tab.texts(css(".person .name")) == ["Gary", "Ana", "Ben", "Mei", "Omar", "Ines"]
   expect tab.texts(css(".person .habit")) == ["any", "=1", "=1", "=1", "=1", "=1"]
   expect tab.texts(css(".resting .name")) == ["Gary"]
@@ -15,7 +14,7 @@ test "the first storm shows each person's habit, mail and mood" {
 }
 
 test "one message silences the first storm, and Undo brings it back" {
-  tab = open_tab("/")
+  tab = open_storm(1)
   expect tab.is_disabled("Undo")
   press(tab, "Write to kitchen")
   expect report(tab)[0] == "Total silence, in 1 move."
@@ -25,7 +24,7 @@ test "one message silences the first storm, and Undo brings it back" {
 }
 
 test "a removal cuts one wire, and the leaver's reply reaches nobody" {
-  tab = open_tab("/")
+  tab = open_storm(1)
   press(tab, "Remove Ana from kitchen")
   expect tab.attribute(css(".wire.cut"), "d") == "M0 0L85 -147"
   expect not tab.is_visible("Remove Ana from kitchen")
@@ -36,7 +35,7 @@ test "a removal cuts one wire, and the leaver's reply reaches nobody" {
 }
 
 test "the page says endless only once a round has repeated" {
-  tab = open_tab("/")
+  tab = open_storm(1)
   tab.click("Step away")
   wait(1400ms)
   expect report(tab)[0] == "You're away from your desk."
@@ -48,7 +47,7 @@ test "the page says endless only once a round has repeated" {
 }
 
 test "coming back keeps the moves, and stops the rounds" {
-  tab = open_tab("/")
+  tab = open_storm(1)
   press(tab, "Remove Ana from kitchen")
   tab.click("Step away")
   for label in each(["Undo"][..], ["Skip ahead", "Back to your desk"][..]) { tab.click(label) }

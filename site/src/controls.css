@@ -8,12 +8,12 @@
 .lost { color: var(--alarm) }
 
 .buttons { display: flex; gap: 0.4rem }
-.buttons button { min-height: 2.6rem; white-space: nowrap }
+.buttons > * { min-height: 2.6rem; white-space: nowrap }
 
 @media (max-width: 1199px) {
   .controls { flex-direction: column; align-items: stretch; gap: 0; height: 8.75rem; padding: 0.6rem }
   .report strong { font-size: 1.15rem }
-  .buttons button { flex: auto; padding-inline: 0.4rem }
+  .buttons > * { flex: auto; padding-inline: 0.4rem }
 }
 
 @media (max-width: 419px) {

@@ -23,6 +23,11 @@ view Report() {
       <strong class="won">
         "Total silence, in {session.game.moves.size.with_noun("move", "moves")}."
       </strong>
+      if session.game.moves.size <= session.storm.par {
+        <p>"That's par. It can't be done in fewer."</p>
+      } else {
+        <p>"Peace at last, though it can be done in {session.storm.par}."</p>
+      }
     }
     :endless(since) => {
       <strong class="lost">"Left alone, this storm is endless."</strong>
@@ -32,7 +37,7 @@ view Report() {
       <strong>"You're away from your desk."</strong>
       <p>"The storm will run until it falls silent or repeats itself."</p>
     }
-    :raging if session.beat != :settled => <strong>"Sending…"</strong>
+    :raging if session.beat != :settled => <strong>"Mail is on its way…"</strong>
     :raging if session.preview is some(forecast) => {
       <strong>"{session.storm.describe(forecast.move)}?"</strong>
       <p>{forecast.summary()}<span class="for-fingers">" Tap again to do it."</span></p>
@@ -47,7 +52,11 @@ view Report() {
 
 view MainButton() {
   match session.announced {
-    :silent => {}
+    :silent => {
+      <a class="button primary" href="?storm={session.storm.number + 1}" autofocus>
+        "Next storm"<Icon name={icons.arrow_right}/>
+      </a>
+    }
     :endless(_) => <button class="primary" on.click={session.undo()}>"Back to your desk"</button>
     :raging if session.is_away => {
       <button on.click={session.skip_ahead()}><Icon name={icons.fast_forward}/>"Skip ahead"</button>

@@ -1,6 +1,6 @@
-import test_tabs { css, open_tab, wait }
+import test_tabs { css, wait }
 import ./floor { Floor }
-import ./helpers { report }
+import ./helpers { open_storm, report }
 
 test "a forecast counts the replies that a message prevents and provokes" {
   forecast = Forecast(Floor("o # A\n o a\no # o").start(), :write(1))
@@ -10,8 +10,7 @@ test "a forecast counts the replies that a message prevents and provokes" {
 }
 
 test "pointing at a move shows what it would do, until the pointer leaves" with test_tabs {
-  tab = open_tab("/")
-  wait(1s)
+  tab = open_storm(1)
   tab.hover("Write to kitchen")
   expect report(tab) == ["Write to kitchen?", "Prevents 5, provokes 0. Nobody replies."]
   expect tab.texts(css(".swamped .unread")) == ["2", "2", "2", "2", "2"]
@@ -26,7 +25,7 @@ test "pointing at a move shows what it would do, until the pointer leaves" with 
 }
 
 test "a finger has to tap the same move twice" with test_tabs {
-  tab = open_tab("/")
+  tab = open_storm(1)
   tab.tap("Remove Ana from kitchen")
   tab.tap("Write to kitchen")
   wait(1s)
@@ -37,8 +36,7 @@ test "a finger has to tap the same move twice" with test_tabs {
 }
 
 test "the keyboard can look at a move, and make it" with test_tabs {
-  tab = open_tab("/")
-  wait(1s)
+  tab = open_storm(1)
   tab.focus("Write to kitchen")
   expect report(tab)[0] == "Write to kitchen?"
   tab.press(each("enter", "space"))

@@ -1,4 +1,11 @@
-import test_tabs { BrowserTab, css, wait }
+import test_tabs { BrowserTab, css, open_tab, wait }
+
+// Opens a storm, and waits for its first mail to land.
+pub fn open_storm(number: Int) -> BrowserTab {
+  tab = open_tab("/?storm={number}")
+  wait(1s)
+  tab
+}
 
 // Clicks, and waits for any mail to land.
 pub fn press(tab: BrowserTab, label: Str) {

@@ -1,10 +1,10 @@
-import test_tabs { css, open_tab, wait }
-import ./helpers { report }
+import test_tabs { css, wait }
+import ./helpers { open_storm, report }
 
 with test_tabs
 
 test "the player's message is seen to land before anyone replies" {
-  tab = open_tab("/")
+  tab = open_storm(1)
   tab.click("Write to kitchen")
   expect tab.count(css(".yours .envelope")) == 6
   expect tab.texts(css(".unread")) == ["1", "2", "2", "2", "2", "2"]
@@ -13,7 +13,7 @@ test "the player's message is seen to land before anyone replies" {
 }
 
 test "each of five replies flies to five readers" {
-  tab = open_tab("/")
+  tab = open_storm(1)
   tab.click("Step away")
   expect tab.count(css(".envelope")) == 25 and tab.count(css(".unread")) == 0
   wait(700ms)
@@ -21,7 +21,7 @@ test "each of five replies flies to five readers" {
 }
 
 test "Undo clears the air, and a quick second move isn't lost" {
-  tab = open_tab("/")
+  tab = open_storm(1)
   tab.click("Write to kitchen")
   tab.click("Undo")
   expect tab.count(css(".envelope")) == 0 and report(tab)[0] == "5 colleagues are typing…"

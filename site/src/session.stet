@@ -1,8 +1,11 @@
 // The storm that's being played, and all that the player can do to it.
+import router
 import ./forecast { Forecast }
 import ./game { Game, Verdict }
 import ./office { Move }
+import ./progress
 import ./round
+import ./storm { Storm }
 import ./story
 
 // A round is played at once, and then acted out in beats. So an interruption can't lose any of it.
@@ -46,6 +49,36 @@ pub live shown = match @beat {
   :settled => @preview?.deciding else @game.office()
 }
 
+live requested = router.query("storm")?.to_int()
+
+// An address that names no storm leads to the first one that hasn't been won.
+task follow_address {
+  restart on @requested
+
+  if @requested is some(number)
+      and story.storms.first_where(it => it.number == number) is some(found) {
+    open(found)
+  } else {
+    router.replace("?storm={progress.unsolved.first() else 1}")
+  }
+}
+
+fn open(take chosen: Storm) {
+  @game = Game(chosen.floor.start())
+  @storm = chosen
+  rewind(0)
+  act_out_round()
+}
+
+fn save_any_win() {
+  if @verdict == :silent { progress.record(@storm.number, @game.moves.size) }
+}
+
+fn run_alone() {
+  @game.run_alone()
+  save_any_win()
+}
+
 pub fn can_play(move: Move) -> Bool { @can_move and @game.can_play(move) }
 
 pub fn aim_at(move: Move) { @aim = move }
@@ -56,7 +89,9 @@ pub fn stop_aiming_at(move: Move) {
 
 pub fn play(move: Move) {
   @aim = none
-  if @can_move and @game.play(move) { act_out_round() }
+  if not (@can_move and @game.play(move)) { return }
+  save_any_win()
+  act_out_round()
 }
 
 action act_out_round() {
@@ -83,7 +118,7 @@ fn settle() {
 pub fn step_away() {
   if not @can_move { return }
   @is_away = true
-  @game.run_alone()
+  run_alone()
   act_out_round()
 }
 
@@ -92,13 +127,13 @@ task run_while_away {
 
   loop {
     await sleep(@reply_time * 3 / 2)
-    @game.run_alone()
+    run_alone()
     act_out_round()
   }
 }
 
 pub fn skip_ahead() {
-  while @is_away and @game.verdict() == :raging { @game.run_alone() }
+  while @is_away and @verdict == :raging { run_alone() }
   settle()
 }
 

@@ -1,10 +1,10 @@
-import test_tabs { css, open_tab }
-import ./helpers { press }
+import test_tabs { css }
+import ./helpers { open_storm, press }
 
 with test_tabs
 
 test "the thread and its figures record each round" {
-  tab = open_tab("/")
+  tab = open_storm(1)
   expect tab.texts(css("aside dd")) == ["0", "1", "1"]
   press(tab, "Remove Ana from kitchen")
   press(tab, "Write to kitchen")
@@ -21,7 +21,7 @@ test "the thread and its figures record each round" {
 }
 
 test "the chart has a bar for each round, and joins the two that match" {
-  tab = open_tab("/")
+  tab = open_storm(1)
   for label in ["Remove Ana from kitchen", "Step away", "Skip ahead"] { tab.click(label) }
 
   // Rounds 1 and 3 differ, since Ana wrote in only the first.
