@@ -15,6 +15,11 @@
 
 html, body, .app { background: var(--paper); color: var(--ink) }
 
+h2 { font-family: var(--font-heading) }
+button:not(.ghost), .button { border: 2px solid var(--ink); border-radius: 0.6rem; font-weight: 600 }
+button:not(.ghost, .primary) { background: white }
+button:not(.ghost, .primary, :disabled):hover { background: #fff5cf }
+
 .list-0 { --list: #0d8577 }
 .list-1 { --list: #c25a0c }
 .list-2 { --list: #7d4fd3 }

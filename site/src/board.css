@@ -13,7 +13,7 @@
 .scissors > circle { fill: white; stroke: var(--list); stroke-width: 2.5 }
 
 .move { cursor: pointer; outline: none; touch-action: manipulation; -webkit-tap-highlight-color: transparent }
-.move[aria-disabled="true"] { cursor: default }
+.move[aria-disabled="true"] { cursor: default; opacity: 1 }
 .move[aria-disabled="true"] .scissors { opacity: 0 }
 .move:focus-visible g > circle { stroke: var(--ink); stroke-width: 5 }
 .hub, .scissors { transition: scale 0.12s, opacity 0.2s }

@@ -26,12 +26,12 @@ pub view Board() {
     aria-label="The office"
   >
     for list in 0..@plan.hubs.size { <Rug list={list}/> }
-    for list in 0..@plan.hubs.size { <MailingList list={list}/> }
     if session.preview is some(forecast) {
       for next in forecast.next_wave {
         <circle class="next-wave" cx={@plan.desks[next].x} cy={@plan.desks[next].y} r="70"/>
       }
     }
+    for list in 0..@plan.hubs.size { <MailingList list={list}/> }
     for number, colleague in session.shown.colleagues key number {
       <Person name={session.storm.name_of(number)} colleague={colleague} at={@plan.desks[number]}/>
     }

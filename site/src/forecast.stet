@@ -25,14 +25,15 @@ pub fn Forecast.new(office: Office, move: Move) -> Forecast {
 
 pub fn Forecast.summary(self) -> Text {
   replies = @deciding.provoked().size
-  effect = if @move is :write(_) {
-    "Prevents {@prevented.size}, provokes {@provoked.size}. "
+  next = if @next_wave.is_empty() { "nobody" } else { "{@next_wave.size} more (circled)" }
+  outcome = if replies == 0 {
+    "nobody replies"
   } else {
-    ""
+    "{replies.with_noun("reply goes", "replies go")} out, setting off {next}"
   }
 
-  if replies == 0 { return "{effect}Nobody replies." }
-
-  next = if @next_wave.is_empty() { "nobody" } else { "the {@next_wave.size} circled" }
-  "{effect}{replies.with_noun("reply goes", "replies go")} out, setting off {next}."
+  match @move {
+    :write(_) => "Prevents {@prevented.size} and provokes {@provoked.size}, so {outcome}."
+    :remove(_, _) => "Then {outcome}."
+  }
 }

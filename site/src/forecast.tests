@@ -6,17 +6,17 @@ test "a forecast counts the replies that a message prevents and provokes" {
   forecast = Forecast(Floor("o # A\n o a\no # o").start(), :write(1))
   expect forecast.prevented == [2] and forecast.provoked == [4, 5] and forecast.next_wave == [1]
   expect forecast.summary()
-    == "Prevents 1, provokes 2. 4 replies go out, setting off the 1 circled."
+    == "Prevents 1 and provokes 2, so 4 replies go out, setting off 1 more (circled)."
 }
 
 test "pointing at a move shows what it would do, until the pointer leaves" with test_tabs {
   tab = open_storm(1)
   tab.hover("Write to kitchen")
-  expect report(tab) == ["Write to kitchen?", "Prevents 5, provokes 0. Nobody replies."]
+  expect report(tab) == ["Write to kitchen?", "Prevents 5 and provokes 0, so nobody replies."]
   expect tab.texts(css(".swamped .unread")) == ["2", "2", "2", "2", "2"]
 
   tab.hover("Remove Ana from kitchen")
-  expect report(tab)[1] == "5 replies go out, setting off the 1 circled."
+  expect report(tab)[1] == "Then 5 replies go out, setting off 1 more (circled)."
   ring = css(".next-wave")
   expect tab.attribute(ring, "cx") == "-85" and tab.attribute(ring, "cy") == "-147"
 

@@ -30,3 +30,14 @@ test "Undo clears the air, and a quick second move isn't lost" {
   wait(1s)
   expect report(tab)[0] == "Total silence, in 2 moves."
 }
+
+test "after a win, the last counts show for a moment and then everyone is calm" {
+  tab = open_storm(2)
+  tab.click("Remove Gary from kitchen")
+  wait(1s)
+  expect tab.texts(css(".swamped .unread")) == ["2", "2"]
+  wait(2s)
+  expect tab.count(css(".person.calm")) == 6
+  tab.click("Undo")
+  expect tab.texts(css(".typing .name")) == ["Ana", "Ben", "Pam"]
+}

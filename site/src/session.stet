@@ -19,6 +19,7 @@ pub var game = Game(story.storms[0].floor.start())
 // While the player is away, the rounds play themselves.
 pub var is_away = false
 pub var beat = Beat.settled
+var has_calmed_down = false
 
 // The move that the player is pointing at.
 pub var aim: Move? = none
@@ -46,6 +47,8 @@ pub live preview: Forecast? = if @aim is some(move) and @beat == :settled and ca
 pub live shown = match @beat {
   :moving => @latest.deciding
   :replying => @latest.in_flight()
+  // A quiet round empties every inbox, and wakes everyone up.
+  :settled if @has_calmed_down => @game.office().after_replies()
   :settled => @preview?.deciding else @game.office()
 }
 
@@ -108,6 +111,16 @@ action act_out_round() {
   }
 
   @beat = :settled
+}
+
+// The last counts stay up for a moment after a win, to show why nobody replied.
+task calm_down {
+  restart on @announced
+
+  @has_calmed_down = false
+  if @announced != :silent { return }
+  await sleep(1200ms)
+  @has_calmed_down = true
 }
 
 fn settle() {

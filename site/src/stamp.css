@@ -18,6 +18,7 @@
   animation: thump 0.25s 0.3s ease-in backwards;
 }
 
-.endless { color: var(--alarm); rotate: 6deg }
+/* This one keeps to a corner, since the player will want to study the office. */
+.endless { inset: 1.2rem 0.8rem auto auto; translate: none; rotate: 8deg; color: var(--alarm); font-size: clamp(1.1rem, 2.4vw, 2rem) }
 
 @keyframes thump { from { scale: 2.5; opacity: 0 } }
