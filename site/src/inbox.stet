@@ -1,11 +1,28 @@
 // The list of storms to choose from.
+import icons { Icon }
+import locale
+import router
 import ./mugs { Mugs }
+import ./overtime
 import ./progress
 import ./scores
 import ./session
 import ./story
 
 pub view Inbox(on.choose) {
+  fn go_to(number: Int) {
+    router.push("?storm={number}")
+    on.choose()
+  }
+
+  <div class="row">
+    <button on.click={go_to(overtime.number_for(locale.local_date(Clock.now()) else return))}>
+      <Icon name={icons.calendar}/>"Today's storm"
+    </button>
+    <button on.click={go_to(1000 + Random.below(99_000))}>
+      <Icon name={icons.dices}/>"A random storm"
+    </button>
+  </div>
   <ol>
     for puzzle in story.storms key puzzle.number {
       best = progress.best(puzzle.number)

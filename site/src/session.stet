@@ -3,6 +3,7 @@ import router
 import ./forecast { Forecast }
 import ./game { Game, Verdict }
 import ./office { Move }
+import ./overtime
 import ./progress
 import ./round
 import ./storm { Storm }
@@ -58,8 +59,7 @@ live requested = router.query("storm")?.to_int()
 task follow_address {
   restart on @requested
 
-  if @requested is some(number)
-      and story.storms.first_where(it => it.number == number) is some(found) {
+  if @requested is some(number) and overtime.find(number) is some(found) {
     open(found)
   } else {
     router.replace("?storm={progress.unsolved.first() else 1}")
