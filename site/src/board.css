@@ -21,3 +21,9 @@
 .aimed .scissors { scale: 1.45 }
 
 .next-wave { fill: #ffd84d55; stroke: var(--alarm); stroke-width: 3.5; stroke-dasharray: 12 8; pointer-events: none }
+
+.hinted g > circle { stroke: var(--typing); stroke-width: 8 }
+.hinted .hub { animation: beckon 0.5s infinite alternate }
+.hinted .scissors { scale: 1.7; animation: beckon 0.5s infinite alternate }
+
+@keyframes beckon { to { scale: 1.2 } }

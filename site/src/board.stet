@@ -91,6 +91,7 @@ view MoveButton(move: Move, at: Point, children: view()) {
 
   <g
     class="move"
+    class.hinted={session.suggestion is some(:make(hinted, _)) and hinted == move}
     class.aimed={@is_open and session.aim == move}
     transform="translate({at.x} {at.y})"
     role="button"

@@ -1,11 +1,15 @@
 // The bar under the office, which says what's happening and has the buttons that suit it.
 import icons { Icon }
+import ./hint { Hint }
 import ./session
 
 pub view Controls() {
   <div class="controls" tabindex="-1">
     <div class="report" role="status"><Report/></div>
     <div class="buttons">
+      <button disabled={not session.can_move} on.click={session.ask_for_hint()}>
+        <Icon name={icons.lightbulb}/>"Hint"
+      </button>
       <button disabled={not session.can_undo} on.click={session.undo()}>
         <Icon name={icons.undo_2}/>"Undo"
       </button>
@@ -42,10 +46,29 @@ view Report() {
       <strong>"{session.storm.describe(forecast.move)}?"</strong>
       <p>{forecast.summary()}<span class="for-fingers">" Tap again to do it."</span></p>
     }
+    :raging if session.suggestion is some(suggestion) => <Advice suggestion={suggestion}/>
     :raging => {
       typing = session.game.office().provoked().size
       <strong>"{typing.with_noun("colleague is", "colleagues are")} typing…"</strong>
       <p>"Choose a list to write to, or scissors to remove someone."</p>
+    }
+  }
+}
+
+view Advice(suggestion: Hint) {
+  match suggestion {
+    :make(move, total_moves) => {
+      total = total_moves.with_noun("move", "moves")
+      <strong>"{session.storm.describe(move)}."</strong>
+      <p>"That leads to silence in {total} in all. Par is {session.storm.par}."</p>
+    }
+    :step_away => {
+      <strong>"You've done enough."</strong>
+      <p>"Step away, and the storm will die down."</p>
+    }
+    :go_back => {
+      <strong>"Try Undo or Restart."</strong>
+      <p>"From here it would take more than {hint.usual_depth} further moves."</p>
     }
   }
 }

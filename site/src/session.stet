@@ -2,6 +2,7 @@
 import router
 import ./forecast { Forecast }
 import ./game { Game, Verdict }
+import ./hint { Hint }
 import ./office { Move }
 import ./overtime
 import ./progress
@@ -24,6 +25,7 @@ var has_calmed_down = false
 
 // The move that the player is pointing at.
 pub var aim: Move? = none
+pub var suggestion: Hint? = none
 
 live verdict = @game.verdict()
 pub live can_move = @verdict == :raging and not @is_away
@@ -90,8 +92,20 @@ pub fn stop_aiming_at(move: Move) {
   if @aim == move { @aim = none }
 }
 
-pub fn play(move: Move) {
+pub fn ask_for_hint() {
+  if not @can_move { return }
+  settle()
   @aim = none
+  @suggestion = hint.find(@game, @storm.par)
+}
+
+fn forget_plans() {
+  @aim = none
+  @suggestion = none
+}
+
+pub fn play(move: Move) {
+  forget_plans()
   if not (@can_move and @game.play(move)) { return }
   save_any_win()
   act_out_round()
@@ -131,6 +145,7 @@ fn settle() {
 pub fn step_away() {
   if not @can_move { return }
   @is_away = true
+  forget_plans()
   run_alone()
   act_out_round()
 }
@@ -158,7 +173,7 @@ pub fn undo() {
 
 pub fn rewind(move_count: Size) {
   @is_away = false
-  @aim = none
+  forget_plans()
   @game.rewind(move_count)
   settle()
 }
