@@ -1,8 +1,10 @@
 import icons { Icon }
 import widgets/dialog
+import widgets/shortcuts { Command }
 import widgets/tooltips
 import ./board { Board }
 import ./controls { Controls }
+import ./help { Help, Legend }
 import ./inbox { Inbox }
 import ./progress
 import ./session
@@ -11,12 +13,36 @@ import ./thread { Thread }
 
 table Overlay | title: Str {
   inbox       | "Inbox"
+  help        | "How to play"
 }
 
+type Shortcut = step_away | undo | restart | hint | show(Overlay)
+
+const commands: List<Command<Shortcut>> = [
+  Command { id: :step_away, label: "Step away", keys: "s" },
+  Command { id: :undo, label: "Undo", keys: "z" },
+  Command { id: :restart, label: "Restart", keys: "r" },
+  Command { id: :hint, label: "Hint", keys: "h" },
+  Command { id: :show(:inbox), label: "Inbox", keys: "i" },
+  Command { id: :show(:help), label: "How to play", keys: "?" },
+]
+
 var overlay: Overlay? = none
+var listener = shortcuts.Listener()
+
+fn hear_key(event: KeyEvent) {
+  shortcut = @listener.press(event, commands) else return
+  match shortcut {
+    :step_away => session.step_away()
+    :undo => session.undo()
+    :restart => session.rewind(0)
+    :hint => session.ask_for_hint()
+    :show(shown) => @overlay = shown
+  }
+}
 
 view Page() {
-  <div class="app light">
+  <div class="app light" on.keydown={hear_key(event)}>
     <TopBar/>
     <main>
       <section class="stage" aria-label="Game">
@@ -24,6 +50,7 @@ view Page() {
           <b>"Storm {session.storm.number}"</b><span>{session.storm.advice}</span>
         </p>
         <div class="floor"><Board key={session.storm.number}/><Stamp/></div>
+        <Legend/>
         <Controls/>
       </section>
       <Thread/>
@@ -37,6 +64,9 @@ view TopBar() {
   <header>
     <img src="/mug.svg" alt="" width="38" height="38"/>
     <h1>"Please Stop Replying"</h1>
+    <button class="ghost" aria-label="How to play" on.click={@overlay = :help}>
+      <Icon name={icons.circle_question_mark}/><span class="wide-only">"How to play"</span>
+    </button>
     <button aria-label="Inbox" on.click={@overlay = :inbox}>
       <Icon name={icons.inbox}/><span class="wide-only">"Inbox"</span>
       if not progress.unsolved.is_empty() {
@@ -56,6 +86,10 @@ view OverlayDialog(shown: Overlay) {
     </div>
     match shown {
       :inbox => <Inbox on.choose={@overlay = none}/>
+      :help => {
+        <Help/>
+        <shortcuts.Sheet class="keys wide-only" commands={commands}/>
+      }
     }
   </dialog.Dialog>
 }

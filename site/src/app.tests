@@ -55,3 +55,43 @@ test "coming back keeps the moves, and stops the rounds" {
   expect report(tab)[0] == "1 colleague is typing…"
   expect tab.count(css(".wire.cut")) == 1
 }
+
+test "the shortcuts do what the help says" {
+  tab = open_storm(1)
+  tab.press("?")
+  expect tab.has_text(css("dialog"), "Gary has lost his mug")
+  tab.press("s")
+  tab.press("escape")
+  expect tab.count(css("dialog")) == 0 and tab.is_disabled("Undo")
+
+  tab.press("h")
+  expect report(tab)[0] == "Write to kitchen."
+  for label in ["Remove Ana from kitchen", "Remove Ben from kitchen"] { press(tab, label) }
+
+  // Left where it is, the pointer would forecast Ben's removal as soon as his scissors came back.
+  tab.hover(css("h1"))
+  tab.press("s")
+  expect report(tab)[0] == "You're away from your desk."
+  tab.press("z")
+  expect tab.count(css(".wire.cut")) == 2
+  tab.press("r")
+  tab.press("z")
+  expect tab.count(css(".wire.cut")) == 0
+  tab.press("i")
+  expect tab.is_visible("Today's storm")
+}
+
+test "the widest office and the buttons fit on a phone" {
+  tab = open_storm(10)
+  tab.resize(360, 740)
+  tab.click("Step away")
+  tab.click("Skip ahead")
+  expect not tab.overflows_horizontally(css("html"))
+  button = tab.bounding_box("Back to your desk")
+  expect button.x + button.width < 360.0 and button.y + button.height < 740.0
+}
+
+test "nothing goes wrong under random use" {
+  set_time_limit(2m)
+  open_storm(each(2, 7)).run_random_steps(60)
+}

@@ -7,7 +7,7 @@ pub const storms: List<Storm> = [
     number: 1,
     subject: "Has anyone seen my mug?",
     body: "It's blue. It says WORLD'S OKAYEST ACCOUNTANT. No questions asked.",
-    advice: "Five people have exactly one message each, and are typing. Write to the kitchen list, and they'll have two.",
+    advice: "Five people are about to reply all, but they only answer when exactly one message arrives. Press the kitchen list to send them a second.",
     par: 1,
     floor: Floor("""
        A o
