@@ -8,6 +8,7 @@ import ./help { Help, Legend }
 import ./inbox { Inbox }
 import ./progress
 import ./session
+import ./sound
 import ./stamp { Stamp }
 import ./thread { Thread }
 
@@ -64,6 +65,14 @@ view TopBar() {
   <header>
     <img src="/mug.svg" alt="" width="38" height="38"/>
     <h1>"Please Stop Replying"</h1>
+    <button
+      class="ghost icon"
+      aria-label="Sound"
+      aria-pressed={sound.is_on}
+      on.click={sound.toggle()}
+    >
+      <Icon name={if sound.is_on { icons.volume_2 } else { icons.volume_x }}/>
+    </button>
     <button class="ghost" aria-label="How to play" on.click={@overlay = :help}>
       <Icon name={icons.circle_question_mark}/><span class="wide-only">"How to play"</span>
     </button>

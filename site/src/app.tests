@@ -95,3 +95,12 @@ test "nothing goes wrong under random use" {
   set_time_limit(2m)
   open_storm(each(2, 7)).run_random_steps(60)
 }
+
+test "sound is off until it's asked for, and a round plays out with it on" {
+  tab = open_storm(1)
+  expect tab.attribute("Sound", "aria-pressed") == "false"
+  tab.click("Sound")
+  expect tab.attribute("Sound", "aria-pressed") == "true"
+  press(tab, "Remove Ana from kitchen")
+  expect report(tab)[0] == "1 colleague is typing…"
+}

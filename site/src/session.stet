@@ -7,6 +7,7 @@ import ./office { Move }
 import ./overtime
 import ./progress
 import ./round
+import ./sound
 import ./storm { Storm }
 import ./story
 
@@ -122,6 +123,7 @@ action act_out_round() {
   if not @latest.writers().is_empty() {
     @beat = :replying
     await sleep(@reply_time)
+    sound.ping(@latest.writers())
   }
 
   @beat = :settled
