@@ -24,5 +24,6 @@ main { flex: 1; min-height: 0; display: grid; grid-template: minmax(0, 1fr) / mi
   .advice { display: block; padding: 0.5rem 0.6rem; font-size: 0.85rem }
   .advice b { margin-right: 0.4rem; padding-block: 0.05rem }
   main { display: flex; flex-direction: column }
-  .floor { flex: none; height: clamp(22rem, 100dvh - 19.5rem, 44rem); padding: 0.25rem }
+  .stage { height: clamp(38rem, 100dvh - 4.5rem, 56rem) }
+  .floor { padding: 0.25rem }
 }

@@ -104,3 +104,11 @@ test "sound is off until it's asked for, and a round plays out with it on" {
   press(tab, "Remove Ana from kitchen")
   expect report(tab)[0] == "1 colleague is typing…"
 }
+
+test "the keyboard's focus follows the main button as it changes" {
+  tab = open_storm(1)
+  tab.press_in("Step away", "enter")
+  expect tab.is_focused("Skip ahead")
+  tab.press("enter")
+  expect tab.is_focused("Back to your desk")
+}

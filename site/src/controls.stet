@@ -80,9 +80,13 @@ view MainButton() {
         "Next storm"<Icon name={icons.arrow_right}/>
       </a>
     }
-    :endless(_) => <button class="primary" on.click={session.undo()}>"Back to your desk"</button>
+    :endless(_) => <button class="primary" autofocus on.click={session.undo()}>
+      "Back to your desk"
+    </button>
     :raging if session.is_away => {
-      <button on.click={session.skip_ahead()}><Icon name={icons.fast_forward}/>"Skip ahead"</button>
+      <button autofocus on.click={session.skip_ahead()}>
+        <Icon name={icons.fast_forward}/>"Skip ahead"
+      </button>
     }
     :raging => {
       <button

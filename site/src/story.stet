@@ -19,7 +19,7 @@ pub const storms: List<Storm> = [
     number: 2,
     subject: "Mug still missing",
     body: "Widening the search to Sales. I will personally respond to every lead.",
-    advice: "Gary and Pam answer anything, so they'll answer each other forever. Use the scissors to take one of them off the list.",
+    advice: "Gary and Pam answer anything, so they keep setting each other off. Use the scissors to take one of them off the list.",
     par: 1,
     floor: Floor("""
       o # A
@@ -109,7 +109,7 @@ pub const storms: List<Storm> = [
     number: 9,
     subject: "Invitation: Mug Working Group",
     body: "Recurs daily. No end date. Bring your own mug, so I can look at it.",
-    advice: "Two colleagues who answer anything, share a list and take turns will never stop until they're parted.",
+    advice: "When two colleagues who answer anything are taking turns, no message will hush them. Part them.",
     par: 3,
     floor: Floor("""
       o   # A o
