@@ -41,3 +41,13 @@ test "after a win, the last counts show for a moment and then everyone is calm" 
   tab.click("Undo")
   expect tab.texts(css(".typing .name")) == ["Ana", "Ben", "Pam"]
 }
+
+test "an envelope goes from its sender, by the list, to its reader" {
+  tab = open_storm(1)
+  tab.click("Step away")
+
+  // The first is Ana's reply to Gary.
+  style = tab.attribute(css(".envelope:first-of-type"), "style") else ""
+  expect style.contains("--from: 85px -147px") and style.contains("--to: -85px -147px")
+  expect style.contains("--via: 0px 0px")
+}

@@ -67,6 +67,13 @@ pub fn Office.allows(self, move: Move) -> Bool {
 
 // The office once the player has moved, and before anyone has replied.
 pub fn Office.after_move(self, move: Move) -> Office {
+  claim if move is :remove(person, list) { not result.colleagues[person].lists.has(list) }
+  claim if move is :write(list) {
+    every person, was in @colleagues {
+      (result.colleagues[person].unread > was.unread) == was.lists.has(list)
+    }
+  }
+
   match move {
     :write(list) => @after_writing(list)
     :remove(person, list) => @after_removing(person, list)

@@ -1,4 +1,4 @@
-import test_tabs { css, wait }
+import test_tabs { css, open_blank_tab, wait }
 import ./game { Game }
 import ./helpers { open_storm, press, report }
 import ./office
@@ -52,4 +52,13 @@ test "storm 13 is the same in a browser as it has always been" with test_tabs {
   }
 
   expect report(tab) == ["Total silence, in 3 moves.", "That's par. It can't be done in fewer."]
+}
+
+test "today's storm is numbered by the date" with test_tabs {
+  tab = open_blank_tab()
+  tab.set_time_zone("UTC")
+  tab.visit("/")
+  tab.click("Inbox")
+  tab.click("Today's storm")
+  expect tab.address() == "/?storm={time.date(Clock.now())}".replace("-", "")
 }

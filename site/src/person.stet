@@ -32,7 +32,7 @@ fn mood_of(colleague: Colleague) -> Mood {
 
 fn introduce(name: Str, colleague: Colleague) -> Text {
   habit = if colleague.habit == :answers_anything { "anything" } else { "exactly one message" }
-  "{name} answers {habit}, and has {colleague.unread}. {mood_of(colleague).outlook}"
+  "{name} answers {habit}, and has {colleague.unread} unread. {mood_of(colleague).outlook}"
 }
 
 pub view Person(name: Str, colleague: Colleague, at: Point) {

@@ -1,4 +1,5 @@
 import ./game { Game }
+import ./office { Move }
 import ./solver
 
 expect storms.map(it => it.number) == [1, 2, 3, 4, 5, 6, 7, 8, 9, 10, 11, 12]
@@ -31,4 +32,16 @@ test "the eighth storm takes twenty rounds to die down, as its advice says" {
   expect game.play(:write(1))
   while game.verdict() == :raging { game.run_alone() }
   expect game.verdict() == :silent and game.round() == 1 + 20
+}
+
+test "just one move wins the sixth storm, as its advice says" {
+  start = storms[5].floor.start()
+  var moves = List<Move>()
+  for list in 0..storms[5].floor.hubs.size {
+    moves.push(:write(list))
+    for person in start.members(list) { moves.push(:remove(person, list)) }
+  }
+
+  moves.retain(move => solver.shortest(start.after_move(move).after_replies(), 0) is not none)
+  expect moves == [Move.write(0)]
 }
