@@ -1,5 +1,15 @@
 /* These times match the beats in session.stet. */
-.envelope { fill: white; stroke: var(--ink); stroke-width: 2.5; stroke-linejoin: round; opacity: 0; pointer-events: none; animation: fly 600ms ease-in-out }
+.envelope {
+  fill: var(--typing);
+  stroke: var(--ink);
+  stroke-width: 2.5;
+  stroke-linejoin: round;
+  opacity: 0;
+  pointer-events: none;
+  transform: translateY(30px) rotate(var(--tilt)) translateY(-30px);
+  animation: fly 600ms ease-in-out;
+}
+
 .hurried .envelope { animation-duration: 300ms }
 .yours .envelope { fill: #9cc0ff; animation: fly 380ms linear }
 

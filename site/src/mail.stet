@@ -19,16 +19,19 @@ pub view Mail(plan: Layout) {
           from={plan.desks[delivery.sender]}
           via={plan.hubs[delivery.list]}
           to={plan.desks[delivery.reader]}
+          tilt={(delivery.sender * 3 % 7 - 3) * 9}
         />
       }
     }
   </g>
 }
 
-view Envelope(from: Point, via: Point, to: Point) {
+// Each sender's envelopes have their own tilt, so that several on one wire fan out like cards.
+view Envelope(from: Point, via: Point, to: Point, tilt: Int = 0) {
   <path
     class="envelope"
     d="M-19-13h38v26h-38zM19-13 0 2-19-13"
+    style.--tilt="{tilt}deg"
     style.--from="{from.x}px {from.y}px"
     style.--via="{via.x}px {via.y}px"
     style.--to="{to.x}px {to.y}px"
