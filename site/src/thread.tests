@@ -26,6 +26,7 @@ test "the chart has a bar for each round, and joins the two that match" {
 
   // Rounds 1 and 3 differ, since Ana wrote in only the first.
   expect tab.texts(css(".chart .count")) == ["1", "5", "1", "4", "1"]
+  expect tab.texts(css("aside dd")) == ["1", "1", "12"]
   expect tab.attribute(css(".chart .moved"), "height") == "35"
   expect tab.attribute(css(".chart .repeat"), "d") == "M80 15V5H144V15"
   expect tab.texts(css(".chart .match")) == ["Round 4 = round 2"]
