@@ -117,6 +117,8 @@ proof fn was_never_silent(game: Game, at: Size) {
 
   if at < game.round() {
     was_never_silent(game, at + 1)
+
+    // Had this round been silent, the next would have been too.
     if game.offices[at].is_silent() { office.silence_lasts(game.offices[at]) }
   }
 }
