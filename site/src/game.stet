@@ -20,16 +20,27 @@ pub type Game {
     @offices[round + 1] == @offices[round].after_replies()
   }
 
-pub fn Game.new(take start: Office) -> Game { Game { offices: [start], moves: [] } }
+pub fn Game.new(take start: Office) -> Game {
+  claim result.offices == [old start] and result.moves.is_empty()
+
+  Game { offices: [start], moves: [] }
+}
 
 // The number of rounds played.
 pub fn Game.round(self) -> Size { @offices.size - 1 }
 
-pub fn Game.office(self) -> read Office { @offices[@round()] }
+pub fn Game.office(self) -> read Office {
+  claim @offices.last() == result
+
+  @offices[@round()]
+}
 
 pub fn Game.has_run_alone(self) -> Bool { @round() > @moves.size }
 
 pub fn Game.can_play(self, move: Move) -> Bool {
+  // A turn can't be skipped, so there has been a move in every round so far.
+  claim result == (@round() == @moves.size and @verdict() == :raging and @office().allows(move))
+
   not @has_run_alone() and not @office().is_silent() and @office().allows(move)
 }
 
@@ -51,7 +62,7 @@ pub fn Game.play(edit self, move: Move) -> Bool {
 
 // Plays a round without the player, unless the storm's fate is already known.
 pub fn Game.run_alone(edit self) {
-  claim @moves == old @moves
+  claim @moves == old @moves and @offices[..old @offices.size] == old @offices
   claim @round() == old @round() + (if old @verdict() == :raging { 1 } else { 0 })
 
   if @verdict() != :raging { return }

@@ -18,7 +18,7 @@ pub data Office { colleagues: List<Colleague> }
 
 // Whether they'll reply in the coming round.
 pub fn Colleague.is_provoked(self) -> Bool {
-  claim if @is_resting or @unread == 0 { not result }
+  claim if @is_resting or @unread <= 0 { not result }
   claim if not @is_resting and @unread == 1 { result }
   claim if not @is_resting and @unread > 1 { result == (@habit == :answers_anything) }
 
@@ -37,10 +37,35 @@ pub fn Colleague.hears(self, sender: Colleague) -> Bool {
 }
 
 pub fn Office.members(self, list: Size) -> List<Size> {
+  claim every person: Size { result.has(person) == @is_on(person, list) }
+  claim is_ascending(result)
+
   @everyone_who(colleague => colleague.lists.has(list))
 }
 
-pub fn Office.provoked(self) -> List<Size> { @everyone_who(colleague => colleague.is_provoked()) }
+// Those who'll reply in the coming round.
+pub fn Office.provoked(self) -> List<Size> {
+  claim every person: Size { result.has(person) == @is_typing(person) }
+  claim is_ascending(result)
+  claim result.size == @colleagues.count(colleague => colleague.is_provoked())
+
+  @everyone_who(colleague => colleague.is_provoked())
+}
+
+pub spec fn Office.is_on(self, person: Int, list: Size) -> Bool {
+  0 <= person < @colleagues.size and @colleagues[person].lists.has(list)
+}
+
+pub spec fn Office.is_typing(self, person: Int) -> Bool {
+  0 <= person < @colleagues.size and @colleagues[person].is_provoked()
+}
+
+// People are listed in order, and so nobody is listed twice.
+pub spec fn is_ascending(people: [Size]) -> Bool {
+  every later in 0..people.size {
+    every earlier in 0..later { people[earlier] < people[later] }
+  }
+}
 
 fn Office.everyone_who(self, fits: fn(Colleague) -> Bool) -> List<Size> {
   var people = List<Size>()
@@ -59,6 +84,12 @@ pub fn Office.is_silent(self) -> Bool {
 
 // A move has to touch someone, or it would be a way to skip a turn.
 pub fn Office.allows(self, move: Move) -> Bool {
+  claim if move is :write(list) {
+    result == any person in 0..@colleagues.size { @is_on(person, list) }
+  }
+
+  claim if move is :remove(person, list) { result == @is_on(person, list) }
+
   match move {
     :write(list) => @colleagues.any(colleague => colleague.lists.has(list))
     :remove(person, list) => person < @colleagues.size and @colleagues[person].lists.has(list)
@@ -67,10 +98,28 @@ pub fn Office.allows(self, move: Move) -> Bool {
 
 // The office once the player has moved, and before anyone has replied.
 pub fn Office.after_move(self, move: Move) -> Office {
-  claim if move is :remove(person, list) { not result.colleagues[person].lists.has(list) }
+  claim result.colleagues.size == @colleagues.size
+
+  // Each member gets one more message, and nothing else changes.
   claim if move is :write(list) {
     every person, was in @colleagues {
-      (result.colleagues[person].unread > was.unread) == was.lists.has(list)
+      now = result.colleagues[person]
+      now.unread - was.unread == (if was.lists.has(list) { 1 } else { 0 })
+        and now == Colleague { ..was, unread: now.unread }
+    }
+  }
+
+  // One person leaves one list, and keeps the mail that has already arrived. Nothing else changes.
+  claim if move is :remove(leaver, list) {
+    every person, was in @colleagues {
+      now = result.colleagues[person]
+      if person != leaver {
+        now == was
+      } else {
+        now == Colleague { ..was, lists: now.lists } and every other: Size {
+          now.lists.has(other) == (was.lists.has(other) and other != list)
+        }
+      }
     }
   }
 
@@ -81,14 +130,6 @@ pub fn Office.after_move(self, move: Move) -> Office {
 }
 
 fn Office.after_writing(self, list: Size) -> Office {
-  // Each member gets one more message, and nothing else changes.
-  claim result.colleagues.size == @colleagues.size
-  claim every person, was in @colleagues {
-    now = result.colleagues[person]
-    now.unread - was.unread == (if was.lists.has(list) { 1 } else { 0 })
-      and now == Colleague { ..was, unread: now.unread }
-  }
-
   Office {
     colleagues: @colleagues.map(was => {
       Colleague { ..was, unread: if was.lists.has(list) { was.unread + 1 } else { was.unread } }
@@ -97,15 +138,6 @@ fn Office.after_writing(self, list: Size) -> Office {
 }
 
 fn Office.after_removing(self, leaver: Size, list: Size) -> Office {
-  // One person leaves one list, and keeps the mail that has already arrived.
-  claim result.colleagues.size == @colleagues.size
-  claim every person, was in @colleagues {
-    now = result.colleagues[person]
-    now == Colleague { ..was, lists: now.lists } and every other: Size {
-      now.lists.has(other) == (was.lists.has(other) and (person != leaver or other != list))
-    }
-  }
-
   var colleagues = @colleagues
   colleagues[leaver].lists.retain(other => other != list)
   Office { colleagues }

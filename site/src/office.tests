@@ -50,3 +50,18 @@ test "a move that touches nobody isn't allowed" {
   expect not office.allows(:write(2))
   expect not office.allows(:remove(0, 1)) and not office.allows(:remove(2, 0))
 }
+
+test "a removal sends no mail, and leaves everyone else as they were" {
+  office = Office { colleagues: [picky([0, 1], unread: 1), eager([0, 1], unread: 2), picky([1])] }
+  expect office.after_move(:remove(1, 0)).colleagues
+    == [picky([0, 1], unread: 1), eager([1], unread: 2), picky([1])]
+}
+
+test "the last person in a large office is counted like any other" {
+  office = Office {
+    colleagues: List.filled_by(13, person => picky([person % 6], unread: (person + 4) % 5)),
+  }
+
+  expect office.members(0) == [0, 6, 12] and office.members(5) == [5, 11]
+  expect office.provoked() == [2, 7, 12]
+}
