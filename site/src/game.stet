@@ -1,5 +1,6 @@
 // One attempt at a storm. The player makes a move each round for as long as they like, and may then
 // step away, and leave the storm to end or to repeat itself.
+import ./ending { falls_silent_within }
 import ./office { Move, Office }
 
 // An endless storm is back in the very state that it had after round `since`.
@@ -97,10 +98,6 @@ pub fn Game.verdict(self) -> Verdict {
   }
 
   :raging
-}
-
-spec fn falls_silent_within(start: Office, rounds: Int) -> Bool {
-  start.is_silent() or (rounds > 0 and falls_silent_within(start.after_replies(), rounds - 1))
 }
 
 // Nobody is told to give up on a storm that would have ended if they had waited.

@@ -130,6 +130,10 @@ pub fn Office.after_move(self, move: Move) -> Office {
 }
 
 fn Office.after_writing(self, list: Size) -> Office {
+  // The solver's proof needs to know that a message can always be written.
+  require @colleagues.all(colleague => colleague.unread < Int.max_value())
+  claim never panics
+
   Office {
     colleagues: @colleagues.map(was => {
       Colleague { ..was, unread: if was.lists.has(list) { was.unread + 1 } else { was.unread } }

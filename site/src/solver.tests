@@ -2,15 +2,18 @@ import random
 import ./floor { Floor }
 import ./game { Game }
 import ./office { Colleague }
+import ./story
 
-const list_count = 4
+// The largest offices that are played.
+const most_people = 13
+const most_lists = 6
 
-fn random_office(seed: Int) -> Office {
+fn random_office(seed: Int, people: Int, list_count: Size) -> Office {
   var rng = random.new(seed), colleagues = List<Colleague>()
-  for _ in 0..rng.between(3, 7) {
+  for _ in 0..people {
     var lists = List<Size>()
     for list in 0..list_count {
-      if rng.chance(0.4) { lists.push(list) }
+      if rng.chance(1.6 / F64(list_count)) { lists.push(list) }
     }
 
     colleagues.push(Colleague {
@@ -32,7 +35,7 @@ fn can_win(game: Game, moves_left: Int, may_write: Bool) -> Bool {
   if moves_left == 0 { return false }
 
   var moves = List<Move>()
-  for list in 0..list_count {
+  for list in 0..most_lists {
     if may_write { moves.push(:write(list)) }
     for person in 0..game.office().colleagues.size { moves.push(:remove(person, list)) }
   }
@@ -43,9 +46,8 @@ fn can_win(game: Game, moves_left: Int, may_write: Bool) -> Bool {
   })
 }
 
-test "the solver's moves win, and no fewer would" {
-  start = random_office(each(0..150))
-  may_write = each(true, false)
+// Compares the solver with trying every run of up to two moves.
+fn expect_shortest(start: Office, may_write: Bool) {
   var game = Game(start)
   moves = shortest(start, 2, may_write: may_write) else {
     expect not can_win(game, 2, may_write)
@@ -56,6 +58,45 @@ test "the solver's moves win, and no fewer would" {
   expect may_write or moves.all(move => move is :remove(_, _))
   for move in moves { expect game.play(move) }
   expect can_win(game, 0, may_write)
+}
+
+test "the solver's moves win, and no fewer would" {
+  seed = each(0..150)
+  expect_shortest(random_office(seed, 3 + seed % 5, 4), each(true, false))
+}
+
+test "that's so in offices as large as any that's played" {
+  set_time_limit(120s)
+  expect_shortest(random_office(each(0..60), most_people, most_lists), each(true, false))
+}
+
+test "anyone can be the one to remove, from any list" {
+  // One person takes turns with two others, so it's no use removing either of those.
+  culprit = each(0..most_people)
+  list = each(0..most_lists)
+  var colleagues = List.filled(most_people - 3, Colleague { habit: :answers_anything, lists: [] })
+  for _ in 0..2 {
+    colleagues.push(Colleague { habit: :answers_anything, lists: [list], is_resting: true })
+  }
+
+  colleagues.insert(culprit, Colleague { habit: :answers_anything, lists: [list], unread: 1 })
+  expect shortest(Office { colleagues }, 1) == [Move.remove(culprit, list)]
+}
+
+test "any list can be the one to write to" {
+  // Three people answer a fourth, and only a second message stops all three.
+  list = each(0..most_lists)
+  var colleagues =
+    List.filled(3, Colleague { habit: :answers_exactly_one, lists: [list], unread: 1 })
+  colleagues.push(Colleague { habit: :answers_anything, lists: [list], is_resting: true })
+  expect shortest(Office { colleagues }, 1) == [Move.write(list)]
+}
+
+test "by the real rules, no storm of the story can be won under par" {
+  set_time_limit(3m)
+  puzzle = story.storms[each(0..12)]
+  expect puzzle.floor.desks.size <= most_people and puzzle.floor.hubs.size <= most_lists
+  expect not can_win(Game(puzzle.floor.start()), puzzle.par - 1, true)
 }
 
 test "a message is preferred to a removal that's just as quick" {
