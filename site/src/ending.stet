@@ -32,3 +32,17 @@ pub spec fn can_end_in(start: Office, length: Int, may_write: Bool) -> Bool {
       and can_end_in(start.after_move(move).after_replies(), length - 1, may_write)
   }
 }
+
+// It can be done in this many moves, and it can't be done in fewer.
+pub spec fn takes_just(start: Office, length: Int) -> Bool {
+  can_end_in(start, length, true)
+    and every fewer in 0..length { not can_end_in(start, fewer, true) }
+}
+
+pub proof fn moves_show_it_can_end(start: Office, moves: [Move]) {
+  claim if is_ended_by(start, moves) { can_end_in(start, moves.size, true) }
+
+  if moves.first() is some(first) and is_ended_by(start, moves) {
+    moves_show_it_can_end(start.after_move(first).after_replies(), moves[1..])
+  }
+}

@@ -1,6 +1,6 @@
 // One attempt at a storm. The player makes a move each round for as long as they like, and may then
 // step away, and leave the storm to end or to repeat itself.
-import ./ending { falls_silent_within }
+import ./ending { Rounds, can_end_in, falls_silent_within, takes_just }
 import ./office { Move, Office }
 
 // An endless storm is back in the very state that it had after round `since`.
@@ -15,6 +15,7 @@ pub type Game {
   claim @offices.size > @moves.size
   claim every round, move in @moves {
     @offices[round].allows(move)
+      and @offices[round].after_move(move) returns _
       and @offices[round + 1] == @offices[round].after_move(move).after_replies()
   }
   claim every round in @moves.size..@offices.size - 1 {
@@ -129,4 +130,28 @@ proof fn was_never_silent(game: Game, at: Size) {
     // Had this round been silent, the next would have been too.
     if game.offices[at].is_silent() { office.silence_lasts(game.offices[at]) }
   }
+}
+
+// Nobody who's told that it can't be done in fewer could have done it in fewer.
+pub proof fn par_is_never_beaten(game: Game, par: Size) {
+  require takes_just(game.offices[0], par)
+  claim if game.verdict() == :silent { game.moves.size >= par }
+
+  if game.verdict() == :silent { rest_of_win(game, 0) }
+}
+
+proof fn rest_of_win(game: Game, at: Size) {
+  require at <= game.moves.size and game.office().is_silent()
+  claim can_end_in(game.offices[at], game.moves.size - at, true)
+  decreases game.moves.size - at
+
+  if at < game.moves.size { rest_of_win(game, at + 1) } else { rest_of_silence(game, at) }
+}
+
+proof fn rest_of_silence(game: Game, at: Size) {
+  require game.moves.size <= at <= game.round() and game.office().is_silent()
+  claim falls_silent_within(game.offices[at], game.round() - at)
+  decreases game.round() - at
+
+  if at < game.round() { rest_of_silence(game, at + 1) }
 }

@@ -1,4 +1,5 @@
 // What to suggest to a player who's stuck.
+import ./ending { can_end_in, dies_out, takes_just }
 import ./game { Game }
 import ./office { Move }
 import ./solver
@@ -9,8 +10,28 @@ pub const usual_depth = 3
 pub type Hint = make(move: Move, total_moves: Size) | step_away | go_back
 
 pub fn find(game: Game, par: Size) -> Hint {
+  spec now = game.office()
+
+  // A move that's hinted can be made, and begins a quickest win from here.
+  claim if result is :make(move, total_moves) {
+    left = total_moves - game.moves.size
+    (game.has_run_alone() or game.can_play(move))
+      and takes_just(now, left)
+      and can_end_in(now.after_move(move).after_replies(), left - 1, true)
+  }
+
+  claim (result == :step_away) == dies_out(now)
+
+  // Nobody is sent back while there's a short win ahead, or one that would still make par.
+  claim if result == :go_back {
+    every length in 0..=max(usual_depth, par - game.moves.size) {
+      not can_end_in(now, length, true)
+    }
+  }
+
   moves =
     solver.shortest(game.office(), max(usual_depth, par - game.moves.size)) else return :go_back
   first = moves.first() else return :step_away
+  proof ending.moves_show_it_can_end(now.after_move(first).after_replies(), moves[1..])
   :make(first, game.moves.size + moves.size)
 }

@@ -2,6 +2,7 @@
 // same one.
 import random
 import time
+import ./ending { can_end_in, takes_just }
 import ./floor { Floor }
 import ./solver
 import ./storm { Storm }
@@ -24,6 +25,15 @@ const emails: List<(Text, Text)> = [
 
 // Finds any storm by its number, whether or not it's in the story.
 pub fn find(number: Int) -> Storm? {
+  claim (result is none) == not (1 <= number <= last_number)
+  claim if result is some(found) { found.number == number }
+
+  // A generated storm can be ended at par and no sooner, and that takes a message.
+  claim if result is some(found) and number > story.storms.size {
+    takes_just(found.floor.start(), found.par)
+      and not can_end_in(found.floor.start(), found.par, false)
+  }
+
   if not 1 <= number <= last_number { return none }
   if number <= story.storms.size { story.storms[number - 1] } else { generate(number) }
 }

@@ -1,6 +1,6 @@
 // Finds the fewest moves that end a storm. The search may try half a million games, so it keeps
 // each set of people as the bits of a number. It's proved to agree with the rules in office.stet.
-import ./ending { can_end_in, is_ended_by }
+import ./ending { can_end_in, is_ended_by, takes_just }
 import ./office { Move, Office }
 
 part proofs/solver
@@ -36,9 +36,14 @@ pub fn shortest(office: Office, limit: Size, may_write: Bool = true) -> List<Mov
     if can_end_in(office, length, may_write) { result is some(moves) and moves.size <= length }
   }
 
+  claim if may_write and result is some(moves) { takes_just(office, moves.size) }
+
   var (search, mail) = encode(office, may_write)
   for length in 0..=limit {
-    if search.solve(mail, length, proof_only(office)) is some(moves) { return moves }
+    if search.solve(mail, length, proof_only(office)) is some(moves) {
+      proof ending.moves_show_it_can_end(office, moves)
+      return moves
+    }
   }
 
   none
