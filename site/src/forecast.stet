@@ -1,5 +1,5 @@
 // What a move would do, so that the player can see before making it.
-import ./office { Move, Office }
+import ./office { Move, Office, is_ascending }
 
 pub data Forecast {
   move: Move,
@@ -12,6 +12,22 @@ pub data Forecast {
 }
 
 pub fn Forecast.new(office: Office, move: Move) -> Forecast {
+  claim result.move == move and result.deciding == office.after_move(move)
+  claim every person: Size {
+    (was_typing, is_typing) = (office.is_typing(person), result.deciding.is_typing(person))
+    result.prevented.has(person) == (was_typing and not is_typing)
+      and result.provoked.has(person) == (is_typing and not was_typing)
+      and result.next_wave.has(person) == result.deciding.after_replies().is_typing(person)
+  }
+
+  // Nobody is counted twice.
+  claim is_ascending(result.prevented)
+    and is_ascending(result.provoked)
+    and is_ascending(result.next_wave)
+
+  // The summary says nothing of prevented or provoked replies for a removal, which has none.
+  claim if move is :remove(_, _) { result.prevented.is_empty() and result.provoked.is_empty() }
+
   deciding = office.after_move(move)
   (before, after) = (office.provoked(), deciding.provoked())
   Forecast {

@@ -1,6 +1,6 @@
 // One attempt at a storm. The player makes a move each round for as long as they like, and may then
 // step away, and leave the storm to end or to repeat itself.
-import ./ending { Rounds, can_end_in, falls_silent_within, takes_just }
+import ./ending { can_end_in, falls_silent_within, takes_just }
 import ./office { Move, Office }
 
 // An endless storm is back in the very state that it had after round `since`.

@@ -180,6 +180,11 @@ pub fn Office.after_replies(self) -> Office {
 // Those whose replies will reach this person in the coming round.
 pub fn Office.senders_to(self, person: Size) -> List<Int> {
   claim result == range_list(0, @colleagues.size).filter(sender => @reaches(sender, person))
+  claim every at, sender in result {
+    0 <= sender < @colleagues.size
+      and @reaches(sender, person)
+      and every earlier in result[..at] { earlier < sender }
+  }
 
   var senders = List<Int>()
   for sender in 0..@colleagues.size {

@@ -12,3 +12,10 @@ test "a round's writers are those who were provoked after the player's move" {
   game.run_alone()
   expect all(floor, game).map(it => it.writers()) == [[0], [2], [0, 1, 3]]
 }
+
+test "while replies fly, every inbox is empty and the writers are already resting" {
+  floor = Floor("A # o\n a o")
+  flying = all(floor, Game(floor.start()))[0].in_flight().colleagues
+  expect flying.map(it => it.unread) == [0, 0, 0, 0]
+  expect flying.map(it => it.is_resting) == [true, false, false, false]
+}

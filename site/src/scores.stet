@@ -16,6 +16,9 @@ pub fn Scores.record(edit self, storm: Int, moves: Size) {
 
 // A win earns from one to three mugs.
 pub fn mugs(moves: Size, par: Size) -> Int {
+  claim 1 <= result <= 3
+  claim (result == 3) == (moves <= par) and (result == 1) == (moves > par + 2)
+
   if moves <= par { 3 } else if moves <= par + 2 { 2 } else { 1 }
 }
 
