@@ -1,3 +1,4 @@
+import crc
 import test_tabs { css, open_blank_tab, wait }
 import ./game { Game }
 import ./helpers { open_storm, press, report }
@@ -61,4 +62,93 @@ test "today's storm is numbered by the date" with test_tabs {
   tab.click("Inbox")
   tab.click("Today's storm")
   expect tab.address() == "/?storm={time.date(Clock.now())}".replace("-", "")
+}
+
+test "today is the player's own day, wherever they are" with test_tabs {
+  // The test's clock starts at 09:00 UTC on 1 March 2027.
+  (zone, number) = each(("Pacific/Honolulu", 20270228), ("Asia/Tokyo", 20270301))
+  tab = open_blank_tab()
+  tab.set_time_zone(zone)
+  tab.visit("/")
+  tab.click("Inbox")
+  tab.click("Today's storm")
+  expect tab.address() == "/?storm={number}" and tab.texts(css(".advice b")) == ["Storm {number}"]
+}
+
+// Writes a floor back as its plan, with a slash between rows.
+fn plan_of(floor: Floor) -> Text {
+  var marks = floor.hubs.map(hub => (hub, "#"))
+  for person, colleague in floor.opening.colleagues {
+    (quiet, writing) = if colleague.habit == :answers_anything { ("a", "A") } else { ("o", "O") }
+    marks.push((floor.desks[person], if colleague.unread > 0 { writing } else { quiet }))
+  }
+
+  marks.sort_by(((spot, _)) => (spot.row, spot.column))
+  var rows = List<Text>()
+  for (spot, mark) in marks {
+    if rows.size == spot.row { rows.push("") }
+    rows[spot.row] = rows[spot.row].pad_end(spot.column) + mark
+  }
+
+  rows.join("/")
+}
+
+// All that makes a storm the puzzle that it is.
+fn puzzle_at(number: Int) -> Text {
+  puzzle = find(number) else panic("no such storm")
+
+  // The plan leaves nothing of the floor out.
+  expect Floor(plan_of(puzzle.floor).replace("/", "\n")) == puzzle.floor
+  "par {puzzle.par}: {plan_of(puzzle.floor)}"
+}
+
+fn digest_of(numbers: [Int]) -> Text {
+  crc.crc32(0, numbers.map(number => puzzle_at(number)).join("\n")).hex(8)
+}
+
+fn days_of(year: Int) -> List<Int> {
+  first = time.Date.parse("{year}-01-01") else panic("no such year")
+  List
+    .filled_by(366, day => first.plus_days(day) else panic("no such day"))
+    .filter(day => day.year == year)
+    .map(day => number_for(day))
+}
+
+// These are what the numbers gave when the game first came out. If one changes, so does the puzzle
+// behind someone's link, and their saved best belongs to a storm that's gone.
+test puzzle_at {
+  1          => "par 1:  A o/o # o/ o o"
+  2          => "par 1: o # A/ o a/o # o"
+  3          => "par 1: o # a # o/ o o O o/    #/   O a"
+  4          => "par 2:  # a #/o o a o/ O # O"
+  5          => "par 2:  o a/o # a o/ a a # o/    o A"
+  6          => "par 1:  o o o/  # o #/ A o o/# o #/ o o O"
+  7          => "par 2:  # a o #/O o # a a/ # O a #"
+  8          => "par 1:  # a #/a O o o/ O # a/o O o O/ # a #"
+  9          => "par 3: o   # A o/ # a o #/o a #   o"
+  10         => "par 2:  a       o/# O     a #/ o # o # a/# a     o #/ O       A"
+  11         => "par 3:  o   o/# a # o/ a o a/O # o #/ O   O"
+  12         => "par 4: o # o # O/ O o   a/  # a #/ a   a A/o # a # o"
+  13         => "par 3:  # o #/O o o o/ o # a/A a a o/ # a #"
+  14         => "par 2: o # a # o/ o O   a/  # a #/ o   o o/A # o # o"
+  1000       => "par 2:  A A a/  # o #/ a O O/# o #/ a o o"
+  99_999     => "par 2: a # o # o/ o a   o/  # O #/ a   o o/o # a # O"
+  20270109   => "par 2:  o   o/# A # a/ o A o/o # o #/ o   A"
+  20280229   => "par 3:  O       a/# o     o #/ a # o # a/# a     o #/ o       A"
+  20991231   => "par 2:  # a o #/a o # O O/ # a a #"
+  99_999_999 => "par 2: o   # a a/ # o a #/O O #   o"
+}
+
+test "every daily storm of 2027 is as it has always been" {
+  set_time_limit(3m)
+  expect days_of(2027).size == 365 and digest_of(days_of(2027)) == "ebf0f08a"
+}
+
+test "a spread of other generated storms are as they have always been" {
+  set_time_limit(3m)
+
+  // These are the ones after the story, those that the dice can give, and those up to the last.
+  (first, step, digest) =
+    each((13, 1, "45804c68"), (1000, 997, "364e7b98"), (99_999_999, -999_983, "159be7b3"))
+  expect digest_of(List.filled_by(100, at => first + at * step)) == digest
 }
