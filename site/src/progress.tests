@@ -1,0 +1,84 @@
+import test_tabs { BrowserTab, css, wait }
+import ./helpers { open_storm, press, report }
+
+with test_tabs
+
+const key = "please-stop-replying.scores"
+
+fn first_result(tab: BrowserTab) -> Text {
+  tab.click("Inbox")
+  shown = tab.texts(css("dialog li small"))[0]
+  tab.click("Close")
+  shown
+}
+
+test "nothing is saved for a storm that's unfinished, or endless" {
+  tab = open_storm(1)
+  for label in ["Remove Ana from kitchen", "Step away", "Skip ahead"] {
+    press(tab, label)
+    expect tab.stored(:local, key) is none
+  }
+
+  expect report(tab)[0] == "Left alone, this storm is endless."
+}
+
+test "a win is saved at once, before its mail has landed" {
+  tab = open_storm(1)
+  tab.click("Write to kitchen")
+  tab.reload()
+  expect first_result(tab) == "best 1, par 1"
+}
+
+test "a better win replaces a saved one, and a worse one doesn't" {
+  tab = open_storm(1)
+  for (leavers, mugs, best) in [
+    (["Ana", "Ben", "Mei", "Gary"][..], 1, 4),
+    (["Ana", "Gary"][..], 2, 2),
+    (["Ana", "Ben", "Gary"][..], 2, 2),
+  ] {
+    for name in leavers { press(tab, "Remove {name} from kitchen") }
+    expect tab.attribute(css(".stamp .mugs"), "aria-label") == "{mugs} of 3 mugs"
+    expect tab.count(css(".stamp img:not(.missing)")) == mugs
+    expect first_result(tab) == "best {best}, par 1"
+    press(tab, "Restart")
+  }
+}
+
+test "results from an earlier visit are kept, and a daily storm's goes under its whole number" {
+  tab = open_storm(20270301)
+  tab.store(:local, key, `{"best":[[1,3],[20270228,2]]}`)
+  for label in ["Write to sales", "Remove Lulu from design"] { press(tab, label) }
+  if tab.is_visible("Step away") {
+    for label in ["Step away", "Skip ahead"] { tab.click(label) }
+  }
+
+  expect tab.stored(:local, key) == `{"best":[[1,3],[20270228,2],[20270301,2]]}`
+  expect first_result(tab) == "best 3, par 1"
+}
+
+test "tabs that win at the same time keep each other's results" {
+  (slow, quick, other) = (open_storm(1), open_storm(1), open_storm(2))
+  press(slow, "Remove Ana from kitchen")
+  quick.click("Write to kitchen")
+  other.click("Remove Gary from kitchen")
+  slow.click("Remove Gary from kitchen")
+  wait(1s)
+  expect report(slow)[0] == "Total silence, in 2 moves."
+  expect slow.stored(:local, key) == `{"best":[[1,1],[2,1]]}`
+  expect [slow, quick, other].all(tab => tab.texts(css(".waiting")) == ["10"])
+}
+
+test "a win doesn't overwrite a result that this tab hasn't heard of" {
+  tab = open_storm(1)
+  tab.store(:local, key, `{"best":[[2,1]]}`, is_heard: false)
+  press(tab, "Write to kitchen")
+  expect tab.stored(:local, key) == `{"best":[[2,1],[1,1]]}`
+}
+
+test "once the whole story is won, a visit begins at its first storm" {
+  tab = open_storm(5)
+  wins = List.filled_by(12, at => "[{at + 1},4]").join(",")
+  tab.store(:local, key, `{"best":[` + wins + "]}")
+  tab.visit("/")
+  expect tab.address() == "/?storm=1" and tab.count(css(".waiting")) == 0
+}
