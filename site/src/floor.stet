@@ -24,6 +24,15 @@ pub fn Spot.is_next_to(self, other: Spot) -> Bool {
 
 // People and lists are each numbered in reading order.
 pub fn Floor.new(plan: Str) -> Floor {
+  // Everyone has a desk, and is on just the lists that are next to it.
+  claim result.opening.colleagues.size == result.desks.size
+  claim every person, desk in result.desks {
+    every list: Size {
+      result.opening.is_on(person, list)
+        == (list < result.hubs.size and result.hubs[list].is_next_to(desk))
+    }
+  }
+
   var hubs = List<Spot>(), seats = List<(Spot, u8)>()
   for row, line in plan.lines() {
     for column, mark in line.bytes {
@@ -41,6 +50,10 @@ pub fn Floor.new(plan: Str) -> Floor {
 }
 
 fn colleague_at(desk: Spot, mark: u8, hubs: [Spot]) -> Colleague {
+  claim every list: Size {
+    result.lists.has(list) == (list < hubs.size and hubs[list].is_next_to(desk))
+  }
+
   var lists = List<Size>()
   for list, hub in hubs {
     if hub.is_next_to(desk) { lists.push(list) }

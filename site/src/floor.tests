@@ -18,3 +18,16 @@ test "a game starts just after the capitals have written" {
   expect colleagues.map(it => it.habit == :answers_anything)
     == [false, true, false, true, false, false]
 }
+
+test "a spot has six neighbors" {
+  var gaps = List<(Int, Int)>()
+  for row in -3..=3 {
+    for column in -4..=4 {
+      if Spot { column: 5, row: 7 }.is_next_to(Spot { column: 5 + column, row: 7 + row }) {
+        gaps.push((column, row))
+      }
+    }
+  }
+
+  expect gaps == [(-1, -1), (1, -1), (-2, 0), (2, 0), (-1, 1), (1, 1)]
+}
