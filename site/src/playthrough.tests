@@ -268,6 +268,37 @@ test "the page shows a random game just as the model plays it" {
   }
 }
 
+test "a player who doesn't wait for the mail to land gets the same game" {
+  set_time_limit(5m)
+  var sitting = Sitting(12), rng = random.new(each(0..4))
+  for _ in 0..14 {
+    moves_made = sitting.model.move_count()
+    match rng.below(6) {
+      0 => {
+        // However far the storm runs meanwhile, coming back undoes those rounds alone.
+        sitting.tab.press("s")
+        wait(Duration.from_ms(rng.below(2500)))
+        sitting.tab.press("z")
+      }
+      1 => {
+        sitting.tab.press("z")
+        sitting.model.keep_moves(max(moves_made - 1, 0))
+      }
+      else => {
+        move = rng.choice(sitting.legal_moves()) else panic("no move is left")
+        sitting.tab.click(sitting.label(move))
+        sitting.model.play(move)
+      }
+    }
+
+    if sitting.model.is_silent() { break }
+    wait(Duration.from_ms(rng.below(700)))
+  }
+
+  wait(1s)
+  sitting.expect_all()
+}
+
 test "every move in the largest office has the right forecast" {
   set_time_limit(5m)
   sitting = Sitting(12)

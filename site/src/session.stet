@@ -42,6 +42,17 @@ live reply_time = if @is_hurried { 300ms } else { 600ms }
 // The verdict isn't announced until the mail that led to it has landed.
 pub live announced: Verdict = if @beat == :settled { @verdict } else { :raging }
 
+// The game is always the one that the storm's number, names and par belong to.
+tested claim @game.offices[0] == @storm.floor.start()
+tested claim @is_away == @game.has_run_alone()
+
+// The page never announces what isn't so, even for a moment.
+tested claim if @announced is :endless(since) {
+  since < @game.round() and @game.offices[since] == @game.office()
+}
+
+tested claim if @announced == :silent { @game.office().is_silent() }
+
 pub live preview: Forecast? = if @aim is some(move) and @beat == :settled and can_play(move) {
   Forecast(@game.office(), move)
 } else {
