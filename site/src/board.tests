@@ -22,6 +22,8 @@ test "scissors sit between their list and their person" {
 test "a wide office stands on its end on a phone" {
   tab = open_storm(10)
   expect tab.attribute(css(".board"), "viewBox") == "-503 -372 1006 744"
+  expect tab.attribute("Write to kitchen", "transform") == "translate(-425 -147)"
   tab.resize(390, 800)
   expect tab.attribute(css(".board"), "viewBox") == "-372 -503 744 1006"
+  expect tab.attribute("Write to kitchen", "transform") == "translate(-147 -425)"
 }

@@ -42,3 +42,15 @@ test "a hint admits when it has found nothing" {
   tab.click("Hint")
   expect report(tab)[0] == "Try Undo or Restart."
 }
+
+test "a hint looks as far ahead as par, and otherwise says how far it looked" {
+  set_time_limit(1m)
+  tab = open_storm(12)
+  tab.click("Hint")
+  expect report(tab) == ["Write to sales.", "That leads to silence in 4 moves in all. Par is 4."]
+  expect tab.attribute(css(".hinted"), "aria-label") == "Write to sales"
+  press(tab, "Write to kitchen")
+  tab.click("Hint")
+  expect report(tab)
+    == ["Try Undo or Restart.", "From here it would take more than 3 further moves."]
+}

@@ -52,3 +52,32 @@ test "a bad address or a damaged save leads to the first storm" {
   tab.visit("/?storm={each("0", "-3", "mug", "999999999999")}")
   expect title(tab) == "Storm 1"
 }
+
+test "each result in the inbox is judged against its own storm's par" {
+  tab = open_storm(1)
+  tab.store(:local, "please-stop-replying.scores", `{"best":[[1,4],[9,4],[11,6],[12,4]]}`)
+  tab.click("Inbox")
+  expect tab.texts(css("dialog li small"))[8..]
+    == ["best 4, par 3", "par 2", "best 6, par 3", "best 4, par 4"]
+  mugs = List.filled_by(12, at => tab.count(css("dialog li:nth-child({at + 1}) img:not(.missing)")))
+  expect mugs == [1, 0, 0, 0, 0, 0, 0, 0, 2, 0, 1, 3]
+  expect tab.texts(css(".waiting")) == ["8"]
+}
+
+test "each random storm is a new one, and its address opens it for someone else" {
+  tab = open_storm(1)
+  var addresses = Set<Text>()
+  for _ in 0..3 {
+    tab.click("Inbox")
+    press(tab, "A random storm")
+    addresses.add(tab.address())
+  }
+
+  expect addresses.size == 3
+
+  // Left where the dialog was, the pointer could be forecasting a move.
+  tab.hover(css("h1"))
+  friend = open_tab(tab.address(), browser: "friend")
+  wait(1s)
+  expect title(friend) == title(tab) and friend.texts(css(".person")) == tab.texts(css(".person"))
+}

@@ -2,10 +2,12 @@
 import random
 import test_tabs { BrowserTab, becomes_true, css, wait }
 import ./floor { Spot }
+import ./game { Game }
 import ./helpers { open_storm, report }
 import ./model { Model, Staff, Worker }
 import ./office { Move }
 import ./overtime
+import ./solver
 import ./storm { Storm, list_names }
 
 with test_tabs
@@ -166,14 +168,27 @@ fn Sitting.expect_chart(self, counts: [Int]) {
 fn Sitting.expect_verdict(self) {
   (moves, round) = (@model.move_count(), @model.turns.size - 1)
   if @model.is_silent() {
-    expect report(@tab)[0] == "Total silence, in {moves.with_noun("move", "moves")}."
+    (mugs, remark) = match moves - @puzzle.par {
+      0 => (3, "That's par. It can't be done in fewer.")
+      1 | 2 => (2, "Peace at last, though it can be done in {@puzzle.par}.")
+      else => (1, "Peace at last, though it can be done in {@puzzle.par}.")
+    }
+
+    expect report(@tab) == ["Total silence, in {moves.with_noun("move", "moves")}.", remark]
     expect @tab.texts(css(".stamp")) == ["Silence"]
+    expect @tab.attribute(css(".stamp .mugs"), "aria-label") == "{mugs} of 3 mugs"
+    expect @tab.attribute("Next storm", "href") == "?storm={@puzzle.number + 1}"
   } else if @model.repeat() is some(since) {
     expect report(@tab) == [
       "Left alone, this storm is endless.",
       "Round {round} is exactly the same as round {since}.",
     ]
     expect @tab.texts(css(".stamp, .chart .match")) == ["Endless", "Round {round} = round {since}"]
+
+    // The bracket joins the middles of those two rounds' bars.
+    slot = 320.0 / F64(max(round + 1, 10))
+    expect @tab.attribute(css(".chart .repeat"), "d")
+      == "M{(F64(since) + 0.5) * slot} 15V5H{(F64(round) + 0.5) * slot}V15"
   } else {
     expect report(@tab)[0]
       == "{@model.now().typing().size.with_noun("colleague is", "colleagues are")} typing…"
@@ -266,6 +281,32 @@ test "the page shows a random game just as the model plays it" {
     sitting.model.keep_moves(moves_left)
     sitting.expect_all()
   }
+}
+
+// A win in just `length` moves, which begins with some that are made at random.
+fn roundabout_win(puzzle: Storm, length: Size) -> List<Move> {
+  var rng = random.new(length)
+  for _ in 0..500 {
+    var game = Game(puzzle.floor.start())
+    for _ in 0..rng.below(length) {
+      (person, list) = (rng.below(puzzle.floor.desks.size), rng.below(puzzle.floor.hubs.size))
+      if not game.play(:remove(person, list)) { _ = game.play(:write(list)) }
+    }
+
+    rest = solver.shortest(game.office(), puzzle.par) else continue
+    if game.moves.size + rest.size == length { return game.moves + rest }
+  }
+
+  panic("no such win was found")
+}
+
+test "a win is judged by its moves, against its own storm's par" {
+  set_time_limit(5m)
+  var sitting = Sitting(each(11, 20270109))
+  for move in roundabout_win(sitting.puzzle, sitting.puzzle.par + each(0..4)) { sitting.play(move) }
+  if not sitting.model.is_silent() { sitting.step_away() }
+  expect sitting.model.is_silent()
+  sitting.expect_all()
 }
 
 test "a player who doesn't wait for the mail to land gets the same game" {
