@@ -29,6 +29,14 @@ test "a win is saved at once, before its mail has landed" {
   expect first_result(tab) == "best 1, par 1"
 }
 
+test "a win is kept if the player leaves while the storm is still dying down" {
+  tab = open_storm(8)
+  for label in ["Write to sales", "Step away"] { press(tab, label) }
+  expect report(tab)[0] == "You're away from your desk."
+  tab.reload()
+  expect tab.stored(:local, key) == `{"best":[[8,1]]}`
+}
+
 test "a better win replaces a saved one, and a worse one doesn't" {
   tab = open_storm(1)
   for (leavers, mugs, best) in [
