@@ -1,5 +1,8 @@
 import test_tabs { BrowserTab, css, wait }
 import ./helpers { open_storm, press, report }
+import ./model { Model }
+import ./office { Move }
+import ./solver
 
 with test_tabs
 
@@ -35,6 +38,45 @@ test "a win is kept if the player leaves while the storm is still dying down" {
   expect report(tab)[0] == "You're away from your desk."
   tab.reload()
   expect tab.stored(:local, key) == `{"best":[[8,1]]}`
+}
+
+// Par is low enough in these for a search to be quick, and most take some rounds to die down.
+type StormNumber = Int where 1 <= it <= 10
+type Milliseconds = Int where 0 <= it <= 5000
+type Exit = reload | close | another_storm | undo | restart
+
+// Once the moves are over, nothing that the player does can change the result.
+test "a finished game is saved just if it's won, however and whenever it's left" (
+  number: StormNumber,
+  is_played_well: Bool,
+  watched: Milliseconds,
+  exit: Exit,
+) {
+  set_time_limit(3m)
+  puzzle = story.storms[number - 1]
+  best = solver.shortest(puzzle.floor.start(), puzzle.par) else panic("par is out of reach")
+  moves: List<Move> = if is_played_well { best } else { [:write(0)] }
+
+  tab = open_storm(number)
+  var played = Model(puzzle)
+  for move in moves {
+    tab.click(puzzle.describe(move))
+    played.play(move)
+  }
+
+  tab.press("s")
+  played.step_away()
+  wait(Duration.from_ms(watched))
+  match exit {
+    :reload => tab.reload()
+    :close => tab.close()
+    :another_storm => for target in ["Inbox", "A random storm"] { tab.click(target) }
+    :undo => tab.click("Undo")
+    :restart => tab.click("Restart")
+  }
+
+  result: Text? = if played.is_silent() { `{"best":[` + "[{number},{moves.size}]]}" } else { none }
+  expect open_storm(12).stored(:local, key) == result
 }
 
 test "a better win replaces a saved one, and a worse one doesn't" {
