@@ -1,7 +1,8 @@
 // One attempt at a storm. The player makes a move each round for as long as they like, and may then
 // step away, and leave the storm to end or to repeat itself.
-import ./ending { can_end_in, falls_silent_within, takes_just }
+import ./ending { can_end_in, dies_out, falls_silent_within, takes_just }
 import ./office { Move, Office }
+import ./solver
 
 // An endless storm is back in the very state that it had after round `since`.
 pub type Verdict = raging | silent | endless(since: Size)
@@ -99,6 +100,13 @@ pub fn Game.verdict(self) -> Verdict {
   }
 
   :raging
+}
+
+// The moves are over and they've ended the storm, even if its last rounds are still to be played.
+pub fn Game.is_won(self) -> Bool {
+  claim result == (@office().is_silent() or @has_run_alone() and dies_out(@office()))
+
+  @office().is_silent() or @has_run_alone() and solver.shortest(@office(), 0) is not none
 }
 
 // Nobody is told to give up on a storm that would have ended if they had waited.

@@ -87,13 +87,9 @@ fn open(take chosen: Storm) {
   act_out_round()
 }
 
+// A win is saved as soon as the moves are over, since the player may not stay to watch it.
 fn save_any_win() {
-  if @verdict == :silent { progress.record(@storm.number, @game.moves.size) }
-}
-
-fn run_alone() {
-  @game.run_alone()
-  save_any_win()
+  if @game.is_won() { progress.record(@storm.number, @game.moves.size) }
 }
 
 pub fn can_play(move: Move) -> Bool { @can_move and @game.can_play(move) }
@@ -159,7 +155,8 @@ pub fn step_away() {
   if not @can_move { return }
   @is_away = true
   forget_plans()
-  run_alone()
+  @game.run_alone()
+  save_any_win()
   act_out_round()
 }
 
@@ -168,13 +165,13 @@ task run_while_away {
 
   loop {
     await sleep(@reply_time * 3 / 2)
-    run_alone()
+    @game.run_alone()
     act_out_round()
   }
 }
 
 pub fn skip_ahead() {
-  while @is_away and @verdict == :raging { run_alone() }
+  while @is_away and @verdict == :raging { @game.run_alone() }
   settle()
 }
 
