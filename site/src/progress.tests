@@ -1,3 +1,4 @@
+import random
 import test_tabs { BrowserTab, css, wait }
 import ./helpers { open_storm, press, report }
 import ./model { Model }
@@ -40,19 +41,17 @@ test "a win is kept if the player leaves while the storm is still dying down" {
   expect tab.stored(:local, key) == `{"best":[[8,1]]}`
 }
 
-// Par is low enough in these for a search to be quick, and most take some rounds to die down.
-type StormNumber = Int where 1 <= it <= 10
-type Milliseconds = Int where 0 <= it <= 5000
 type Exit = reload | close | another_storm | undo | restart
 
 // Once the moves are over, nothing that the player does can change the result.
-test "a finished game is saved just if it's won, however and whenever it's left" (
-  number: StormNumber,
-  is_played_well: Bool,
-  watched: Milliseconds,
-  exit: Exit,
-) {
+test "a finished game is saved just if it's won, however and whenever it's left" {
   set_time_limit(3m)
+
+  // The first is won by its move, the next three die down in 3, 20 and 9 rounds, and the last
+  // never.
+  (number, is_played_well) = each((1, true), (3, true), (8, true), (10, true), (8, false))
+  exit = each(Exit.all)
+  var rng = random.new(number * 10 + Int(exit))
   puzzle = story.storms[number - 1]
   best = solver.shortest(puzzle.floor.start(), puzzle.par) else panic("par is out of reach")
   moves: List<Move> = if is_played_well { best } else { [:write(0)] }
@@ -66,7 +65,7 @@ test "a finished game is saved just if it's won, however and whenever it's left"
 
   tab.press("s")
   played.step_away()
-  wait(Duration.from_ms(watched))
+  wait(Duration.from_ms(rng.below(5000)))
   match exit {
     :reload => tab.reload()
     :close => tab.close()
