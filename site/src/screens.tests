@@ -29,3 +29,56 @@ test "the way back from an endless storm isn't cut off on a phone" {
   for label in ["Step away", "Skip ahead"] { tap(tab, label) }
   expect right_edge(tab, "Back to your desk") <= right_edge(tab, css(".stage"))
 }
+
+// Common phones and tablets, and both sides of each width at which the styles change.
+const widths = [320, 344, 360, 375, 390, 419, 420, 430, 479, 480, 599, 600, 899, 900, 1199, 1200]
+
+table Scene | shows: Str {
+  opening   | "are typing"
+  forecast  | "Tap again to do it."
+  hint      | "That leads to silence"
+  away      | "You're away from your desk."
+  endless   | "this storm is endless"
+  won       | "Total silence"
+  inbox     | "best 12, par 1"
+  help      | "Make one move."
+}
+
+// These are played on storm 10, which is the widest.
+fn set_scene(tab: BrowserTab, scene: Scene) {
+  labels: List<Text> = match scene {
+    :opening => []
+    :forecast => ["Write to legal"]
+    :hint => ["Hint"]
+    :away => ["Step away"]
+    :endless => ["Step away", "Skip ahead"]
+    :won => {
+      ["Write to sales", "Write to sales", "Remove Raj from payroll", "Remove Raj from payroll"]
+        + ["Step away", "Skip ahead"]
+    }
+    :inbox => ["Inbox"]
+    :help => ["How to play"]
+  }
+
+  wins = List.filled_by(11, at => "[{at + 1},12]").join(",")
+  tab.store(:local, "please-stop-replying.scores", `{"best":[` + wins + "]}")
+  for label in labels { tap(tab, label) }
+  expect tab.has_text(css("body"), scene.shows)
+}
+
+test "nothing is cut off at the side, in any scene or at any width" {
+  set_time_limit(3m)
+  tab = open_on_touch_screen(10, 390, 740)
+  set_scene(tab, each(Scene.all))
+  var too_wide = List<Text>()
+  for width in widths {
+    tab.resize(width, 740)
+    for part in ["html", ".stage", ".buttons", ".buttons > *", "aside", ".messages", "dialog"] {
+      if tab.count(css(part)) > 0 and tab.overflows_horizontally(css(part)) {
+        too_wide.push("{part} at {width}")
+      }
+    }
+  }
+
+  expect too_wide == []
+}
