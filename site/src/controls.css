@@ -16,8 +16,9 @@
   .buttons > * { flex: auto; padding-inline: 0.4rem }
 }
 
-@media (max-width: 419px) {
+@media (max-width: 479px) {
   .buttons :global(svg) { display: none }
+  .buttons > * { padding-block: 0; font-size: 0.9rem; line-height: 1.1; white-space: normal }
 }
 
 .for-fingers { display: none }
