@@ -82,3 +82,10 @@ test "nothing is cut off at the side, in any scene or at any width" {
 
   expect too_wide == []
 }
+
+test "on a short phone, the first tap's forecast can be read without scrolling" {
+  tab = open_on_touch_screen(1, 375, 553)
+  tap(tab, "Write to kitchen")
+  words = tab.bounding_box(css(".report p"))
+  expect words.y + words.height <= 553.0
+}
