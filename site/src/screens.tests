@@ -89,3 +89,43 @@ test "on a short phone, the first tap's forecast can be read without scrolling" 
   words = tab.bounding_box(css(".report p"))
   expect words.y + words.height <= 553.0
 }
+
+// Small phones, two on their sides, a laptop's browser, and that again at twice the size.
+const short_screens = [(320, 568), (375, 553), (844, 390), (932, 430), (1280, 560), (640, 280)]
+
+// It's all on the screen, and above the bar that has the buttons.
+fn is_in_view(tab: BrowserTab, target: Str) -> Bool {
+  box = tab.bounding_box(target)
+  box.y >= -1.0 and box.y + box.height <= tab.bounding_box(css(".controls")).y + 1.0
+}
+
+fn is_bar_in_view(tab: BrowserTab, height: Int) -> Bool {
+  bar = tab.bounding_box(css(".controls"))
+  bar.y >= 0.0 and bar.y + bar.height <= F64(height) + 1.0
+}
+
+test "each move can be seen together with its forecast, however short the screen" {
+  set_time_limit(3m)
+  (width, height) = each(short_screens)
+  tab = open_on_touch_screen(12, width, height)
+  expect is_bar_in_view(tab, height)
+
+  // The keyboard visits every move, and the browser scrolls to each.
+  tab.focus("Inbox")
+  for _ in 0..tab.count(css(".move")) {
+    tab.press("tab")
+    expect is_in_view(tab, css(".move:focus")) and is_bar_in_view(tab, height)
+  }
+}
+
+test "a verdict doesn't scroll the office away, however short the screen" {
+  set_time_limit(3m)
+  (width, height) = each(short_screens)
+  tab = open_on_touch_screen(1, width, height)
+  tab.focus("Write to kitchen")
+  before = tab.bounding_box(css(".board"))
+  tab.press(each("enter", "s"))
+  wait(3s)
+  expect tab.count(css(".stamp")) == 1 and is_bar_in_view(tab, height)
+  expect tab.bounding_box(css(".board")) == before
+}
