@@ -27,3 +27,10 @@ main { flex: 1; min-height: 0; display: grid; grid-template: minmax(0, 1fr) / mi
   .stage { height: clamp(38rem, 100dvh - 4.5rem, 56rem) }
   .floor { padding: 0.25rem }
 }
+
+/* On a phone that's on its side, the controls go beside the office. */
+@media (max-height: 499px) and (min-width: 600px) {
+  .app { height: auto }
+  main { display: flex; flex-direction: column }
+  .stage { display: grid; grid-template: auto minmax(0, 1fr) auto / minmax(0, 1fr) 17rem; height: max(22rem, 100dvh - 1rem) }
+}

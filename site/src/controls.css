@@ -1,5 +1,6 @@
-/* The height is fixed, so that the office doesn't shift under the pointer when the words change. */
-.controls { display: flex; align-items: center; gap: 0.5rem 1rem; height: 6rem; padding: 0 1rem; background: white; border-top: 2px solid var(--ink); outline: none }
+/* The height is fixed, so that the office doesn't shift under the pointer when the words change.
+   On a screen that's too short for both, the office scrolls under this bar. */
+.controls { position: sticky; bottom: 0; display: flex; align-items: center; gap: 0.5rem 1rem; height: 6rem; padding: 0 1rem; background: white; border-top: 2px solid var(--ink); outline: none }
 
 .report { flex: 1; line-height: 1.3 }
 .report strong { font: 700 1.3rem / 1.3 var(--font-heading) }
@@ -19,6 +20,12 @@
 @media (max-width: 479px) {
   .buttons :global(svg) { display: none }
   .buttons > * { padding-block: 0; font-size: 0.9rem; line-height: 1.1; white-space: normal }
+}
+
+@media (max-height: 499px) and (min-width: 600px) {
+  .controls { top: 0; grid-area: 1 / 2 / -1; flex-direction: column; align-items: stretch; height: 13.25rem; padding: 0.6rem; border: 0; background: none }
+  .buttons { display: grid; grid-template-columns: 1fr 1fr }
+  .buttons > * { padding-block: 0; line-height: 1.1; white-space: normal }
 }
 
 .for-fingers { display: none }

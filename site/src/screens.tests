@@ -1,5 +1,5 @@
 // What a player can see, on screens of each size.
-import test_tabs { BrowserTab, css, open_blank_tab, wait }
+import test_tabs { BoundingBox, BrowserTab, css, open_blank_tab, wait }
 
 with test_tabs
 
@@ -71,11 +71,11 @@ test "nothing is cut off at the side, in any scene or at any width" {
   tab = open_on_touch_screen(10, 390, 740)
   set_scene(tab, each(Scene.all))
   var too_wide = List<Text>()
-  for width in widths {
-    tab.resize(width, 740)
+  for (width, height) in widths.map(width => (width, 740)) + short_screens {
+    tab.resize(width, height)
     for part in ["html", ".stage", ".buttons", ".buttons > *", "aside", ".messages", "dialog"] {
       if tab.count(css(part)) > 0 and tab.overflows_horizontally(css(part)) {
-        too_wide.push("{part} at {width}")
+        too_wide.push("{part} at {width} by {height}")
       }
     }
   }
@@ -93,28 +93,25 @@ test "on a short phone, the first tap's forecast can be read without scrolling" 
 // Small phones, two on their sides, a laptop's browser, and that again at twice the size.
 const short_screens = [(320, 568), (375, 553), (844, 390), (932, 430), (1280, 560), (640, 280)]
 
-// It's all on the screen, and above the bar that has the buttons.
-fn is_in_view(tab: BrowserTab, target: Str) -> Bool {
-  box = tab.bounding_box(target)
-  box.y >= -1.0 and box.y + box.height <= tab.bounding_box(css(".controls")).y + 1.0
+// Scrolling is by whole pixels, so an edge can be out by part of one.
+fn is_on_screen(box: BoundingBox, height: Int) -> Bool {
+  box.y >= -1.0 and box.y + box.height <= F64(height) + 1.0
 }
 
-fn is_bar_in_view(tab: BrowserTab, height: Int) -> Bool {
-  bar = tab.bounding_box(css(".controls"))
-  bar.y >= 0.0 and bar.y + bar.height <= F64(height) + 1.0
-}
+fn bar_of(tab: BrowserTab) -> BoundingBox { tab.bounding_box(css(".controls")) }
 
 test "each move can be seen together with its forecast, however short the screen" {
   set_time_limit(3m)
   (width, height) = each(short_screens)
   tab = open_on_touch_screen(12, width, height)
-  expect is_bar_in_view(tab, height)
+  expect is_on_screen(bar_of(tab), height)
 
   // The keyboard visits every move, and the browser scrolls to each.
   tab.focus("Inbox")
   for _ in 0..tab.count(css(".move")) {
     tab.press("tab")
-    expect is_in_view(tab, css(".move:focus")) and is_bar_in_view(tab, height)
+    (move, bar) = (tab.bounding_box(css(".move:focus")), bar_of(tab))
+    expect is_on_screen(move, height) and is_on_screen(bar, height) and not move.overlaps(bar)
   }
 }
 
@@ -126,6 +123,12 @@ test "a verdict doesn't scroll the office away, however short the screen" {
   before = tab.bounding_box(css(".board"))
   tab.press(each("enter", "s"))
   wait(3s)
-  expect tab.count(css(".stamp")) == 1 and is_bar_in_view(tab, height)
+  expect tab.count(css(".stamp")) == 1 and is_on_screen(bar_of(tab), height)
   expect tab.bounding_box(css(".board")) == before
+}
+
+test "a phone on its side has room for the whole office, beside the controls" {
+  tab = open_on_touch_screen(12, 844, 390)
+  office = tab.bounding_box(css(".board"))
+  expect 250.0 < office.height < 390.0 and not office.overlaps(bar_of(tab))
 }

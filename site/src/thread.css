@@ -22,6 +22,6 @@ article.yours { margin: 0.4rem 0 0.3rem 2rem; padding: 0.45rem 0.7rem; backgroun
 
 @keyframes arrive { from { opacity: 0 } }
 
-@media (max-width: 899px) {
+@media (max-width: 899px), (max-height: 499px) {
   .messages { flex: none; height: 18rem }
 }
