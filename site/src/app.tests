@@ -83,6 +83,13 @@ test "the shortcuts do what the help says" {
   expect tab.is_visible("Today's storm")
 }
 
+test "the keys are listed in a window that's narrow, or zoomed in" {
+  tab = open_storm(1)
+  tab.resize(640, 700)
+  tab.press("?")
+  expect tab.texts(css("dialog kbd")) == ["S", "Z", "R", "H", "I", "?"]
+}
+
 test "the widest office and the buttons fit on a phone" {
   tab = open_storm(10)
   tab.resize(360, 740)
