@@ -83,6 +83,19 @@ test "nothing is cut off at the side, in any scene or at any width" {
   expect too_wide == []
 }
 
+// Spaces are left out, since a gap in one layout is a margin in another.
+fn all_words(tab: BrowserTab) -> Text { tab.texts(css("main, dialog")).join("").replace(" ", "") }
+
+// Only the top bar drops words to save room, and its buttons keep their icons.
+test "a narrow screen says all that a wide one does" {
+  set_time_limit(3m)
+  tab = open_on_touch_screen(10, 1280, 740)
+  set_scene(tab, each(Scene.all))
+  wide = all_words(tab)
+  tab.resize(320, 740)
+  expect all_words(tab) == wide
+}
+
 test "on a short phone, the first tap's forecast can be read without scrolling" {
   tab = open_on_touch_screen(1, 375, 553)
   tap(tab, "Write to kitchen")
