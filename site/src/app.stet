@@ -97,7 +97,7 @@ view OverlayDialog(shown: Overlay) {
       :inbox => <Inbox on.choose={@overlay = none}/>
       :help => {
         <Help/>
-        <shortcuts.Sheet class="keys wide-only" commands={commands}/>
+        <shortcuts.Sheet commands={commands}/>
       }
     }
   </dialog.Dialog>

@@ -87,7 +87,7 @@ test "the keys are listed in a window that's narrow, or zoomed in" {
   tab = open_storm(1)
   tab.resize(640, 700)
   tab.press("?")
-  expect tab.texts(css("dialog kbd")) == ["S", "Z", "R", "H", "I", "?"]
+  expect tab.texts(css("dialog kbd kbd")) == ["S", "Z", "R", "H", "I", "?"]
 }
 
 test "the widest office and the buttons fit on a phone" {
