@@ -29,6 +29,11 @@ pub fn find(game: Game, par: Size) -> Hint {
     }
   }
 
+  // The promise of three moves is written out, so that a shallower search can't lower it too.
+  claim if result == :go_back {
+    every length in 0..=3 { not can_end_in(now, length, true) }
+  }
+
   moves =
     solver.shortest(game.office(), max(usual_depth, par - game.moves.size)) else return :go_back
   first = moves.first() else return :step_away

@@ -16,6 +16,7 @@ pub data Delivery { sender: Size, list: Size, reader: Size }
 pub fn all(floor: Floor, game: Game) -> List<Round> {
   claim result.size == game.offices.size and every at, played in result { played.number == at }
   claim result[0].move is none and result[0].deciding == floor.opening
+  claim result[0].deciding.after_replies() == floor.start()
 
   // Each later round shows the move that was made, and the very replies that led to the next
   // office.
