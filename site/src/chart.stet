@@ -8,7 +8,8 @@ const tallest_bar = 42.0
 const least_slots = 10
 
 live slot = width / F64(max(session.reply_counts.size, least_slots))
-live reply_height = tallest_bar / F64(max(session.reply_counts.max() else 0, 6))
+live most_replies = session.reply_counts.max() else panic("a game has no round 0")
+live reply_height = tallest_bar / F64(max(@most_replies, 6))
 
 fn middle_of(round: Int) -> F64 { (F64(round) + 0.5) * @slot }
 

@@ -15,8 +15,13 @@ pub view Inbox(on.choose) {
     on.choose()
   }
 
+  fn go_to_today() {
+    today = locale.local_date(Clock.now()) else panic("the browser has no time zone")
+    go_to(overtime.number_for(today))
+  }
+
   <div class="row">
-    <button on.click={go_to(overtime.number_for(locale.local_date(Clock.now()) else return))}>
+    <button on.click={go_to_today()}>
       <Icon name={icons.calendar}/>"Today's storm"
     </button>
     <button on.click={go_to(1000 + Random.below(99_000))}>

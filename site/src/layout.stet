@@ -44,6 +44,7 @@ fn place(spot: Spot, center: Point, is_turned: Bool) -> Point {
 
 // The middle of some coordinates, and the room that they need.
 fn span(values: [F64]) -> (F64, F64) {
-  (low, high) = (values.min() else 0.0, values.max() else 0.0)
+  low = values.min() else panic("a floor is empty")
+  high = values.max() else panic("a floor is empty")
   ((low + high) / 2.0, max(high - low + 2.0 * margin, least_side))
 }
