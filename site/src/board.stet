@@ -89,6 +89,11 @@ view MoveButton(move: Move, at: Point, children: view()) {
     @is_first_tap = false
   }
 
+  // A key that's held down repeats, but it's still one press.
+  fn hear_key(event: KeyEvent) {
+    if not event.repeat { session.play(move) }
+  }
+
   <g
     class="move"
     class.hinted={session.suggestion is some(:make(hinted, _)) and hinted == move}
@@ -104,8 +109,8 @@ view MoveButton(move: Move, at: Point, children: view()) {
     on.blur={session.stop_aiming_at(move)}
     on.pointerdown={@is_first_tap = event.touch and session.aim != move}
     on.click={choose()}
-    on.keydown.enter={session.play(move)}
-    on.keydown.space.prevent={session.play(move)}
+    on.keydown.enter={hear_key(event)}
+    on.keydown.space.prevent={hear_key(event)}
   >
     children()
   </g>

@@ -46,11 +46,8 @@ fn press_once(tab: BrowserTab, label: Str, how: Press, pauses: [Duration]) {
       for pause in pauses { wait(pause) }
       tab.pointer_up()
     }
-    :finger => {
-      // A finger's first tap only aims, unless the move is aimed at already.
-      tab.hover(label)
-      tab.tap(label)
-    }
+    // A finger's first tap only shows the forecast.
+    :finger => for _ in 0..2 { tab.tap(label) }
   }
 }
 
