@@ -1,8 +1,11 @@
 // A win is saved at once, but its tab doesn't show it until it's announced or left.
-import test_tabs { BrowserTab, css }
+import sim { always }
+import test_tabs { BrowserTab, css, open_blank_tab, wait }
 import ./helpers { open_storm, press, report }
 
 with test_tabs
+
+const key = "please-stop-replying.scores"
 
 fn count(tab: BrowserTab) -> List<Text> { tab.texts(css(".waiting")) }
 
@@ -22,4 +25,94 @@ test "the Inbox doesn't give the ending away" {
   tab.click("Skip ahead")
   expect report(tab)[0] == "Total silence, in 1 move."
   expect count(tab) == ["11"] and row(tab, 8) == (["best 1, par 1"], 3)
+}
+
+// All that the page says about results, including in the Inbox, which has to be open.
+fn results(tab: BrowserTab) -> (List<Text>, List<Int>) {
+  (
+    tab.texts(css(".waiting, dialog")),
+    [tab.count(css("dialog img:not(.missing)")), tab.count(css("dialog .unsolved"))],
+  )
+}
+
+// What a fresh visit to a storm shows, in another browser that has this save.
+fn results_of(save: Text?, number: Int) -> (List<Text>, List<Int>) {
+  tab = open_blank_tab(browser: "other")
+  tab.store(:local, key, save)
+  tab.visit("/?storm={number}")
+  tab.click("Inbox")
+  shown = results(tab)
+  tab.close()
+  shown
+}
+
+// A storm, the presses that win it, and how many of those are moves. The first is won as its move
+// lands, and the others die down in 3 and 9 rounds.
+const wins: List<(Int, List<Text>, Int)> = [
+  (1, ["Remove Ana from kitchen", "Remove Gary from kitchen"], 2),
+  (3, ["Write to kitchen", "Step away"], 1),
+  (10, ["Write to legal", "Remove Raj from payroll", "Step away"], 2),
+]
+
+fn save_with(number: Int, best: Int) -> Text { `{"best":[[2,4],` + "[{number},{best}]]}" }
+
+test "at every moment, the results are the old ones until silence is announced, and then the new" {
+  set_time_limit(3m)
+  (number, labels, moves) = each(wins)
+  earlier: Int? = each(none, 1, 5)
+  old_save: Text? = earlier.map(best => save_with(number, best)) else `{"best":[[2,4]]}`
+  new_save = save_with(number, min(moves, earlier else moves))
+  (before, after) = (results_of(old_save, number), results_of(new_save, number))
+
+  tab = open_storm(number)
+  tab.store(:local, key, old_save)
+  for label in labels + ["Inbox"] { tab.click(label) }
+  expect tab.stored(:local, key) == new_save and tab.count(css(".won")) == 0
+  always(
+    () => results(tab) == if tab.count(css(".won")) == 0 { before } else { after },
+    () => wait(10s),
+  )
+  expect tab.count(css(".won")) == 1
+}
+
+type Exit = reload | another_storm | undo | restart
+
+test "leaving an ending shows its win, however it's left" {
+  set_time_limit(3m)
+  (number, labels, moves) = each(wins)
+  tab = open_storm(number)
+  tab.store(:local, key, save_with(number, 5))
+  for label in labels { tab.click(label) }
+  match each(Exit.all) {
+    :reload => tab.reload()
+    :another_storm => for target in ["Inbox", css("a[href='?storm=12']")] { tab.click(target) }
+    :undo => tab.click("Undo")
+    :restart => tab.click("Restart")
+  }
+
+  tab.click("Inbox")
+  expect results(tab) == results_of(save_with(number, moves), number)
+}
+
+test "choosing the same storm in the Inbox doesn't leave its ending" {
+  tab = open_storm(8)
+  for target in ["Write to sales", "Step away", "Inbox", css("a[href='?storm=8']")] {
+    tab.click(target)
+  }
+
+  expect report(tab)[0] == "You're away from your desk." and count(tab) == ["12"]
+}
+
+test "a tab holds back only its own win, while others win at the same time" {
+  (slow, quick, other) = (open_storm(8), open_storm(8), open_storm(1))
+  for label in ["Write to sales", "Write to sales", "Step away"] { slow.click(label) }
+  other.click("Write to kitchen")
+  wait(1s)
+  expect count(slow) == ["11"] and row(slow, 8) == (["par 1"], 0)
+  expect count(other) == ["10"] and row(other, 8) == (["best 2, par 1"], 2)
+
+  for label in ["Write to sales", "Step away"] { quick.click(label) }
+  expect row(quick, 8) == (["best 2, par 1"], 2)
+  quick.click("Skip ahead")
+  expect report(slow)[0] == "You're away from your desk." and row(slow, 8) == (["best 1, par 1"], 3)
 }
