@@ -5,13 +5,37 @@ import json { Json }
 pub data Scores { best: Map<Int, Size> = Map() }
 Scores is Json
 
-pub fn Scores.record(edit self, storm: Int, moves: Size) {
+// A win that has been recorded, with the best that its storm had until then.
+pub type Win { storm: Int, moves: Size, earlier_best: Size? }
+
+pub fn Scores.record(edit self, storm: Int, moves: Size) -> Win {
   // A worse win never replaces a better one, and no other storm's result is touched.
   claim @best.get(storm) == min(moves, (old @best).get(storm) else moves)
   claim every other: Int { other == storm or @best.get(other) == (old @best).get(other) }
 
-  if @best.get(storm) is some(best) and best <= moves { return }
-  @best[storm] = moves
+  // If this win is held back, every storm's best is just what it was before.
+  claim every shown: Int { @best_without(result, shown) == (old @best).get(shown) }
+
+  win = Win { storm, moves, earlier_best: @best.get(storm) }
+  @best[storm] = min(moves, win.earlier_best else moves)
+  win
+}
+
+// A storm's best, leaving out a win that's being held back.
+pub fn Scores.best_without(self, held_back: Win?, storm: Int) -> Size? {
+  claim if held_back is none { result == @best.get(storm) }
+
+  // What another tab wins meanwhile still shows, if it's another storm or a better result.
+  claim if held_back is some(win) and @best.get(storm) is some(saved) {
+    if storm != win.storm or saved < win.moves { result == saved }
+  }
+
+  best = @best.get(storm)
+  if held_back is some(win) and win.storm == storm and best == win.moves {
+    win.earlier_best
+  } else {
+    best
+  }
 }
 
 // A win earns from one to three mugs.

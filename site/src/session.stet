@@ -92,6 +92,13 @@ fn save_any_win() {
   if @game.is_won() { progress.record(@storm.number, @game.moves.size) }
 }
 
+// It's shown once it has been announced, or once `rewind` has left its ending.
+task show_announced_win {
+  run while @announced == :silent
+
+  progress.show_win()
+}
+
 pub fn can_play(move: Move) -> Bool { @can_move and @game.can_play(move) }
 
 pub fn aim_at(move: Move) { @aim = move }
@@ -185,5 +192,6 @@ pub fn rewind(move_count: Size) {
   @is_away = false
   forget_plans()
   @game.rewind(move_count)
+  progress.show_win()
   settle()
 }
