@@ -145,3 +145,18 @@ test "a phone on its side has room for the whole office, beside the controls" {
   office = tab.bounding_box(css(".board"))
   expect 250.0 < office.height < 390.0 and not office.overlaps(bar_of(tab))
 }
+
+fn people_and_lists(tab: BrowserTab) -> List<BoundingBox> {
+  tab.bounding_boxes(css(".person, .hub"))
+}
+
+test "the Endless stamp can be seen, and covers nobody in the largest office" {
+  set_time_limit(2m)
+  (width, height) = each((375, 667), (320, 568), (844, 390), (1280, 800))
+  tab = open_on_touch_screen(12, width, height)
+  for label in ["Step away", "Skip ahead"] { tap(tab, label) }
+  expect tab.is_visible("Round 5 is exactly the same as round 3.")
+  stamp = tab.bounding_box(css(".stamp", text: "Endless"))
+  expect is_on_screen(stamp, height) and people_and_lists(tab).size == 13 + 6
+  expect people_and_lists(tab).count(it => it.overlaps(stamp)) == 0
+}
