@@ -160,3 +160,42 @@ test "the Endless stamp can be seen, and covers nobody in the largest office" {
   expect is_on_screen(stamp, height) and people_and_lists(tab).size == 13 + 6
   expect people_and_lists(tab).count(it => it.overlaps(stamp)) == 0
 }
+
+fn is_within(box: BoundingBox, outer: BoundingBox) -> Bool {
+  outer.x <= box.x
+    and box.x + box.width <= outer.x + outer.width
+    and outer.y <= box.y
+    and box.y + box.height <= outer.y + outer.height
+}
+
+// Generated storms reuse the story's floors, so these are all the shapes that an office can have.
+test "the Endless stamp shows, and hides and moves nothing, in any office and at any size" {
+  set_time_limit(5m)
+  tab = open_on_touch_screen(each(1..=12), 390, 740)
+  sizes = widths.map(width => (width, 740)) + short_screens + [(320, 280), (1920, 1080)]
+  var offices = List<BoundingBox>()
+  for (width, height) in sizes {
+    tab.resize(width, height)
+    offices.push(tab.bounding_box(css(".board")))
+  }
+
+  for label in ["Step away", "Skip ahead"] { tap(tab, label) }
+  var faults = List<Text>()
+  for at, (width, height) in sizes {
+    tab.resize(width, height)
+    stamp = tab.bounding_box(css(".stamp", text: "Endless"))
+
+    // Whoever has scrolled under the bar is out of sight already, with or without a stamp there.
+    office = if is_within(stamp, bar_of(tab)) { [] } else { people_and_lists(tab) }
+    words = tab.bounding_boxes(css(".advice, .report > *, .buttons > *"))
+    for (is_wrong, fault) in [
+      ((office + words).any(it => it.overlaps(stamp)), "hides something"),
+      (not is_on_screen(stamp, height), "is out of sight"),
+      (tab.bounding_box(css(".board")) != offices[at], "moves the office"),
+    ] {
+      if is_wrong { faults.push("{fault} at {width} by {height}") }
+    }
+  }
+
+  expect faults == []
+}
