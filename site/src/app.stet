@@ -9,7 +9,7 @@ import ./inbox { Inbox }
 import ./progress
 import ./session
 import ./sound
-import ./stamp { Stamp }
+import ./stamp { SilenceStamp }
 import ./thread { Thread }
 
 table Overlay | title: Str {
@@ -50,7 +50,7 @@ view Page() {
         <p class="advice">
           <b>"Storm {session.storm.number}"</b><span>{session.storm.advice}</span>
         </p>
-        <div class="floor"><Board key={session.storm.number}/><Stamp/></div>
+        <div class="floor"><Board key={session.storm.number}/><SilenceStamp/></div>
         <Legend/>
         <Controls/>
       </section>

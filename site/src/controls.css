@@ -2,11 +2,15 @@
    On a screen that's too short for both, the office scrolls under this bar. */
 .controls { position: sticky; bottom: 0; display: flex; align-items: center; gap: 0.5rem 1rem; height: 6rem; padding: 0 1rem; background: white; border-top: 2px solid var(--ink); outline: none }
 
-.report { flex: 1; line-height: 1.3 }
+.news { position: relative; flex: 1 }
+.report { line-height: 1.3 }
 .report strong { font: 700 1.3rem / 1.3 var(--font-heading) }
 .report p { margin: 0.15rem 0 0; font-size: 0.9rem; color: var(--muted-foreground) }
 .won { color: var(--quiet) }
 .lost { color: var(--alarm) }
+
+/* This leaves room for the Endless stamp. */
+.report .lost + p { min-height: 2.4rem; margin-right: 7rem }
 
 .buttons { display: flex; gap: 0.4rem }
 .buttons > * { min-height: 2.6rem; white-space: nowrap }

@@ -2,10 +2,14 @@
 import icons { Icon }
 import ./hint { Hint }
 import ./session
+import ./stamp { EndlessStamp }
 
 pub view Controls() {
   <div class="controls" tabindex="-1">
-    <div class="report" role="status"><Report/></div>
+    <div class="news">
+      <div class="report" role="status"><Report/></div>
+      <EndlessStamp/>
+    </div>
     <div class="buttons">
       <button disabled={not session.can_move} on.click={session.ask_for_hint()}>
         <Icon name={icons.lightbulb}/>"Hint"

@@ -18,7 +18,7 @@
   animation: thump 0.25s 0.3s ease-in backwards;
 }
 
-/* This one keeps to a corner, since the player will want to study the office. */
-.endless { inset: 1.2rem 0.8rem auto auto; translate: none; rotate: 8deg; color: var(--alarm); font-size: clamp(1.1rem, 2.4vw, 2rem) }
+/* This one is small, and falls only a little way, so that it stays inside the bar. */
+.endless { --lift: 1.15; inset: auto 0.15rem 0.35rem auto; padding: 0.1em 0.4em; border-width: 4px; border-radius: 0.5rem; translate: none; rotate: -4deg; color: var(--alarm); font-size: 0.95rem }
 
-@keyframes thump { from { scale: 2.5; opacity: 0 } }
+@keyframes thump { from { scale: var(--lift, 2.5); opacity: 0 } }
