@@ -1,4 +1,6 @@
+import test_tabs { css }
 import ./game { Game }
+import ./helpers { open_storm, press, report }
 import ./office { Move }
 import ./solver
 
@@ -44,4 +46,18 @@ test "just one move wins the sixth storm, as its advice says" {
 
   moves.retain(move => solver.shortest(start.after_move(move).after_replies(), 0) is not none)
   expect moves == [Move.write(0)]
+}
+
+test "the second storm's advice names the kitchen list" with test_tabs {
+  expect open_storm(2).has_text(css(".advice"), "the kitchen list")
+}
+
+test "the tenth storm's advice doesn't point at the desk between the wings" with test_tabs {
+  tab = open_storm(10)
+  for label in ["Write to legal", "Remove Raj from payroll", "Step away", "Skip ahead"] {
+    press(tab, label)
+  }
+
+  expect report(tab)[0] == "Total silence, in 2 moves."
+  expect not tab.has_text(css(".advice"), "desk")
 }
