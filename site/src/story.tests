@@ -1,8 +1,9 @@
 import test_tabs { css }
 import ./game { Game }
 import ./helpers { open_storm, press, report }
-import ./office { Move }
+import ./office { Move, Office }
 import ./solver
+import ./storm { list_names }
 
 expect storms.map(it => it.number) == [1, 2, 3, 4, 5, 6, 7, 8, 9, 10, 11, 12]
 
@@ -36,16 +37,59 @@ test "the eighth storm takes twenty rounds to die down, as its advice says" {
   expect game.verdict() == :silent and game.round() == 1 + 20
 }
 
-test "just one move wins the sixth storm, as its advice says" {
-  start = storms[5].floor.start()
-  var moves = List<Move>()
-  for list in 0..storms[5].floor.hubs.size {
-    moves.push(:write(list))
-    for person in start.members(list) { moves.push(:remove(person, list)) }
+// Every run of this many moves after which the storm dies down.
+fn wins_in(length: Int, office: Office) -> List<List<Move>> {
+  if length == 0 {
+    return if solver.shortest(office, 0) is none { [] } else { [[]] }
   }
 
-  moves.retain(move => solver.shortest(start.after_move(move).after_replies(), 0) is not none)
-  expect moves == [Move.write(0)]
+  var wins = List<List<Move>>()
+  for list in 0..list_names.size {
+    for move in [Move.write(list)] + office.members(list).map(it => Move.remove(it, list)) {
+      if not office.allows(move) { continue }
+      for rest in wins_in(length - 1, office.after_move(move).after_replies()) {
+        wins.push([move] + rest)
+      }
+    }
+  }
+
+  wins
+}
+
+test "just one move wins the sixth storm, as its advice says" {
+  expect wins_in(1, storms[5].floor.start()) == [[Move.write(0)]]
+}
+
+// The moves that advice could be taken to mean, if it says to press or to cut. Where it names no
+// list, it could mean any.
+fn advised_moves(puzzle: Storm) -> List<Move> {
+  var moves = List<Move>()
+  names_a_list = list_names.any(name => puzzle.advice.contains(name))
+  for list in 0..puzzle.floor.hubs.size {
+    if names_a_list and not puzzle.advice.contains(list_names[list]) { continue }
+    if puzzle.advice.contains("Press") { moves.push(:write(list)) }
+    for person in puzzle.floor.start().members(list) {
+      if puzzle.advice.contains("scissors") and puzzle.advice.contains(puzzle.name_of(person)) {
+        moves.push(:remove(person, list))
+      }
+    }
+  }
+
+  moves
+}
+
+test "advice that gives a move leads to par, however it's read" {
+  var followed = List<Int>(), misleading = List<Text>()
+  for puzzle in storms {
+    for move in advised_moves(puzzle) {
+      followed.push(puzzle.number)
+      next = puzzle.floor.start().after_move(move).after_replies()
+      if solver.shortest(next, puzzle.par - 1) is none { misleading.push(puzzle.describe(move)) }
+    }
+  }
+
+  expect misleading == []
+  expect followed == [1, 2, 2]
 }
 
 test "the second storm's advice names the kitchen list" with test_tabs {
