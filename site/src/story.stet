@@ -19,7 +19,7 @@ pub const storms: List<Storm> = [
     number: 2,
     subject: "Mug still missing",
     body: "Widening the search to Sales. I will personally respond to every lead.",
-    advice: "Gary and Pam answer anything, so they keep setting each other off. Use the scissors to take one of them off the list.",
+    advice: "Gary and Pam answer anything, so they keep setting each other off. Use the scissors to take one of them off the kitchen list.",
     par: 1,
     floor: Floor("""
       o # A
@@ -121,7 +121,7 @@ pub const storms: List<Storm> = [
     number: 10,
     subject: "Sighting in the east wing",
     body: "A blue object was seen at 11:40. It may have been a stapler. Stay alert.",
-    advice: "The two wings hang together by a single desk.",
+    advice: "In one wing, three people answer anything. A message can get two of them in step, but one of that pair is on a list too many.",
     par: 2,
     floor: Floor("""
        a       o

@@ -105,3 +105,19 @@ test "the tenth storm's advice doesn't point at the desk between the wings" with
   expect report(tab)[0] == "Total silence, in 2 moves."
   expect not tab.has_text(css(".advice"), "desk")
 }
+
+test "each way to make par in the tenth storm gets a pair in step and then removes one of them" {
+  puzzle = storms[9]
+  start = puzzle.floor.start()
+  wins = wins_in(puzzle.par, start)
+  expect wins.map(win => win.map(move => puzzle.describe(move)).join(", "))
+    == ["Write to sales, Remove Raj from payroll", "Write to legal, Remove Raj from payroll"]
+
+  // Pam, Raj and Chad are the three that the advice means.
+  trio: List<Text> = ["Pam", "Raj", "Chad"]
+  typing = ([start] + wins.map(win => start.after_move(win[0]))).map(office => {
+    office.provoked().map(it => puzzle.name_of(it)).filter(name => trio.has(name)).join(" ")
+  })
+
+  expect typing == ["Raj", "Pam Raj", "Pam Raj"]
+}
