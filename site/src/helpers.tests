@@ -15,3 +15,9 @@ pub fn press(tab: BrowserTab, label: Str) {
 
 // The headline under the office, and the sentence that follows it.
 pub fn report(tab: BrowserTab) -> List<Text> { tab.texts(css(".report > *")) }
+
+// The number beside "Best", if that's shown.
+pub fn shown_best(tab: BrowserTab) -> Text? {
+  at = try tab.texts(css("aside dt")).find("Best")
+  tab.texts(css("aside dd"))[at]
+}

@@ -67,8 +67,9 @@ pub fn Staff.replied(self) -> Staff {
 // `deciding` is the staff after the player's move, and before the replies.
 pub data Turn { move: Move?, deciding: Staff }
 
-// The first turn is the mail that the player arrives to find.
-pub data Model { turns: List<Turn> }
+// The first turn is the mail that the player arrives to find. `wins` has the moves that each win
+// took, including any that was undone.
+pub data Model { turns: List<Turn>, wins: List<Size> = [] }
 
 pub fn Model.new(puzzle: Storm) -> Model {
   Model { turns: [Turn { move: none, deciding: Staff(puzzle) }] }
@@ -93,6 +94,7 @@ pub fn Model.repeat(self) -> Int? {
 pub fn Model.play(edit self, move: Move) {
   deciding = @now().moved(move)
   @turns.push(Turn { move, deciding })
+  if @is_silent() { @wins.push(@move_count()) }
 }
 
 pub fn Model.step_away(edit self) {
@@ -100,6 +102,8 @@ pub fn Model.step_away(edit self) {
     deciding = @now()
     @turns.push(Turn { move: none, deciding })
   }
+
+  if @is_silent() { @wins.push(@move_count()) }
 }
 
 pub fn Model.keep_moves(edit self, count: Size) { @turns.truncate(count + 1) }

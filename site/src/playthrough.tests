@@ -146,7 +146,9 @@ fn Sitting.expect_thread(self) {
   expect @tab.texts(css(".address, .messages article:not(:has(.address))")) == lines
 
   counts = @model.turns.map(it => it.deciding.typing().size)
-  expect @tab.texts(css("aside dd")) == ["{@model.move_count()}", "{@puzzle.par}", "{counts.sum()}"]
+  var figures: List<Text> = ["Moves", "{@model.move_count()}", "Par", "{@puzzle.par}"]
+  if @model.wins.min() is some(best) { figures += ["Best", "{best}"] }
+  expect @tab.texts(css("aside dt, aside dd")) == figures + ["Replies", "{counts.sum()}"]
   @expect_chart(counts)
 }
 
@@ -320,6 +322,8 @@ test "a player who doesn't wait for the mail to land gets the same game" {
         sitting.tab.press("s")
         wait(Duration.from_ms(rng.below(2500)))
         sitting.tab.press("z")
+        sitting.model.step_away()
+        sitting.model.keep_moves(moves_made)
       }
       1 => {
         sitting.tab.press("z")

@@ -1,6 +1,6 @@
 import random
 import test_tabs { BrowserTab, css, wait }
-import ./helpers { open_storm, press, report }
+import ./helpers { open_storm, press, report, shown_best }
 import ./model { Model }
 import ./office { Move }
 import ./solver
@@ -88,7 +88,7 @@ test "a better win replaces a saved one, and a worse one doesn't" {
     for name in leavers { press(tab, "Remove {name} from kitchen") }
     expect tab.attribute(css(".stamp .mugs"), "aria-label") == "{mugs} of 3 mugs"
     expect tab.count(css(".stamp img:not(.missing)")) == mugs
-    expect first_result(tab) == "best {best}, par 1"
+    expect first_result(tab) == "best {best}, par 1" and shown_best(tab) == "{best}"
     press(tab, "Restart")
   }
 }
@@ -130,4 +130,27 @@ test "once the whole story is won, a visit begins at its first storm" {
   tab.store(:local, key, `{"best":[` + wins + "]}")
   tab.visit("/")
   expect tab.address() == "/?storm=1" and tab.count(css(".waiting")) == 0
+}
+
+test "each storm shows its own best from an earlier visit, whole on the narrowest screen" {
+  tab = open_storm(5)
+  tab.store(:local, key, `{"best":[[1,3],[20270228,2]]}`)
+  tab.resize(320, 568)
+  bests: List<(Int, Text?)> = [(1, "3"), (20270228, "2"), (2, none), (20270227, none)]
+  for (number, best) in bests {
+    tab.visit("/?storm={number}")
+    expect shown_best(tab) == best
+    expect not tab.overflows_horizontally(css("html, aside, aside dl, aside dl > *"))
+  }
+}
+
+test "a save that can't be read shows no best, and is set aside whole by the next win" {
+  damaged = `{"best":[[1,3],[2,"mug"]]}`
+  tab = open_storm(1)
+  tab.store(:local, key, damaged)
+  tab.reload()
+  expect shown_best(tab) is none and tab.texts(css(".waiting")) == ["12"]
+  press(tab, "Write to kitchen")
+  expect shown_best(tab) == "1" and tab.stored(:local, key) == `{"best":[[1,1]]}`
+  expect tab.stored(:local, "{key}.unread") == damaged
 }

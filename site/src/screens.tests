@@ -73,7 +73,9 @@ test "nothing is cut off at the side, in any scene or at any width" {
   var too_wide = List<Text>()
   for (width, height) in widths.map(width => (width, 740)) + short_screens {
     tab.resize(width, height)
-    for part in ["html", ".stage", ".buttons", ".buttons > *", "aside", ".messages", "dialog"] {
+    for part in [
+      "html", ".stage", ".buttons", ".buttons > *", "aside", "dl", ".messages", "dialog",
+    ] {
       if tab.count(css(part)) > 0 and tab.overflows_horizontally(css(part)) {
         too_wide.push("{part} at {width} by {height}")
       }

@@ -1,7 +1,7 @@
 // A win is saved at once, but its tab doesn't show it until it's announced or left.
 import sim { always }
 import test_tabs { BrowserTab, css, open_blank_tab, wait }
-import ./helpers { open_storm, press, report }
+import ./helpers { open_storm, press, report, shown_best }
 
 with test_tabs
 
@@ -21,22 +21,34 @@ fn row(tab: BrowserTab, number: Int) -> (List<Text>, Int) {
 test "the Inbox doesn't give the ending away" {
   tab = open_storm(8)
   for label in ["Write to sales", "Step away"] { press(tab, label) }
-  expect count(tab) == ["12"] and row(tab, 8) == (["par 1"], 0)
+  expect count(tab) == ["12"] and row(tab, 8) == (["par 1"], 0) and shown_best(tab) is none
   tab.click("Skip ahead")
   expect report(tab)[0] == "Total silence, in 1 move."
-  expect count(tab) == ["11"] and row(tab, 8) == (["best 1, par 1"], 3)
+  expect count(tab) == ["11"] and row(tab, 8) == (["best 1, par 1"], 3) and shown_best(tab) == "1"
 }
 
+test "a reload or Undo shows the win that was still dying down" {
+  tab = open_storm(8)
+  for label in ["Write to sales", "Step away"] { tab.click(label) }
+  wait(2s)
+  if each(true, false) { tab.reload() } else { tab.click("Undo") }
+  expect count(tab) == ["11"] and shown_best(tab) == "1"
+}
+
+data Results { best: Text?, words: List<Text>, mugs: Int, unsolved: Int }
+
 // All that the page says about results, including in the Inbox, which has to be open.
-fn results(tab: BrowserTab) -> (List<Text>, List<Int>) {
-  (
-    tab.texts(css(".waiting, dialog")),
-    [tab.count(css("dialog img:not(.missing)")), tab.count(css("dialog .unsolved"))],
-  )
+fn results(tab: BrowserTab) -> Results {
+  Results {
+    best: shown_best(tab),
+    words: tab.texts(css(".waiting, dialog")),
+    mugs: tab.count(css("dialog img:not(.missing)")),
+    unsolved: tab.count(css("dialog .unsolved")),
+  }
 }
 
 // What a fresh visit to a storm shows, in another browser that has this save.
-fn results_of(save: Text?, number: Int) -> (List<Text>, List<Int>) {
+fn results_of(save: Text?, number: Int) -> Results {
   tab = open_blank_tab(browser: "other")
   tab.store(:local, key, save)
   tab.visit("/?storm={number}")
@@ -83,7 +95,8 @@ test "leaving an ending shows its win, however it's left" {
   tab = open_storm(number)
   tab.store(:local, key, save_with(number, 5))
   for label in labels { tab.click(label) }
-  match each(Exit.all) {
+  exit = each(Exit.all)
+  match exit {
     :reload => tab.reload()
     :another_storm => for target in ["Inbox", css("a[href='?storm=12']")] { tab.click(target) }
     :undo => tab.click("Undo")
@@ -91,7 +104,8 @@ test "leaving an ending shows its win, however it's left" {
   }
 
   tab.click("Inbox")
-  expect results(tab) == results_of(save_with(number, moves), number)
+  now_open = if exit == :another_storm { 12 } else { number }
+  expect results(tab) == results_of(save_with(number, moves), now_open)
 }
 
 test "choosing the same storm in the Inbox doesn't leave its ending" {

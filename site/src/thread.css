@@ -5,7 +5,7 @@ h2 { margin: 0 0 0.3rem; font-size: 1.25rem; line-height: 1.2; text-wrap: wrap }
 h2 span { color: var(--alarm) }
 p { margin: 0; font-size: 0.9rem; line-height: 1.35 }
 
-dl { display: flex; justify-content: space-between; margin: 0; padding: 0.4rem 1rem; border-block: 1px solid var(--rule); background: var(--sheet) }
+dl { display: flex; flex-wrap: wrap; justify-content: space-between; column-gap: 0.5rem; margin: 0; padding: 0.4rem 1rem; border-block: 1px solid var(--rule); background: var(--sheet) }
 dl div { display: flex; align-items: baseline; gap: 0.4rem }
 dt { font-size: 0.85rem; color: var(--muted-foreground) }
 dd { margin: 0; font-size: 1.5rem; font-weight: 700; font-variant-numeric: tabular-nums }
@@ -21,6 +21,11 @@ article.yours { margin: 0.4rem 0 0.3rem 2rem; padding: 0.45rem 0.7rem; backgroun
 .address span { color: var(--list); font-weight: 600 }
 
 @keyframes arrive { from { opacity: 0 } }
+
+@media (max-width: 374px) {
+  dl div { gap: 0.25rem }
+  dd { font-size: 1.15rem }
+}
 
 @media (max-width: 899px), (max-height: 499px) {
   .messages { flex: none; height: 18rem }

@@ -1,6 +1,7 @@
 // The email thread, which is also the record of the game.
 import ./chart { Chart }
 import ./chatter
+import ./progress
 import ./round { Round }
 import ./session
 import ./storm { list_names }
@@ -14,6 +15,9 @@ pub view Thread() {
     <dl>
       <div><dt>"Moves"</dt><dd>"{session.game.moves.size}"</dd></div>
       <div><dt>"Par"</dt><dd>"{session.storm.par}"</dd></div>
+      if progress.best(session.storm.number) is some(best) {
+        <div><dt>"Best"</dt><dd>"{best}"</dd></div>
+      }
       <div><dt>"Replies"</dt><dd>"{session.reply_counts.sum()}"</dd></div>
     </dl>
     <Chart/>
