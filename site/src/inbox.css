@@ -1,3 +1,6 @@
+.today, .result { display: flex; flex-wrap: wrap; align-items: center; gap: 0.3rem 0.7rem }
+.today:has(.result) { flex: auto }
+
 ol { margin: 0; padding: 0; list-style: none }
 li { margin: 0; border-bottom: 1px solid var(--rule) }
 li a { display: flex; align-items: center; gap: 0.7rem; padding: 0.5rem; color: var(--ink); text-decoration: none; font-weight: 400 }
@@ -12,5 +15,5 @@ small { white-space: nowrap; color: var(--muted-foreground) }
 @media (max-width: 479px) {
   li a { display: grid; grid-template-columns: auto 1fr auto; row-gap: 0; padding-inline: 0 }
   .place, li :global(.mugs) { grid-row: span 2 }
-  small { grid-area: 2 / 2 }
+  li small { grid-area: 2 / 2 }
 }

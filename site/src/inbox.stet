@@ -9,21 +9,24 @@ import ./scores
 import ./session
 import ./story
 
+fn todays_number() -> Int {
+  today = locale.local_date(Clock.now()) else panic("the browser has no time zone")
+  overtime.number_for(today)
+}
+
 pub view Inbox(on.choose) {
   fn go_to(number: Int) {
     router.push("?storm={number}")
     on.choose()
   }
 
-  fn go_to_today() {
-    today = locale.local_date(Clock.now()) else panic("the browser has no time zone")
-    go_to(overtime.number_for(today))
-  }
-
   <div class="row">
-    <button on.click={go_to_today()}>
-      <Icon name={icons.calendar}/>"Today's storm"
-    </button>
+    <div class="today">
+      <button on.click={go_to(todays_number())}>
+        <Icon name={icons.calendar}/>"Today's storm"
+      </button>
+      <TodaysResult/>
+    </div>
     <button on.click={go_to(1000 + Random.below(99_000))}>
       <Icon name={icons.dices}/>"A random storm"
     </button>
@@ -40,12 +43,33 @@ pub view Inbox(on.choose) {
         >
           <span class="place">"{puzzle.number}"</span>
           <span class="subject">{puzzle.subject}</span>
-          <small>
-            if best is some(moves) { "best {moves}, " } "par {puzzle.par}"
-          </small>
-          <Mugs count={best.map(moves => scores.mugs(moves, puzzle.par)) else 0}/>
+          <Result best={best} par={puzzle.par}/>
         </a>
       </li>
     }
   </ol>
+}
+
+view TodaysResult() {
+  var number = todays_number()
+
+  // The Inbox may be left open past midnight.
+  task follow_date {
+    loop {
+      await sleep(1s)
+      @number = todays_number()
+    }
+  }
+
+  // Finding the par means generating the storm, so that's only done once it has been won.
+  if progress.best(@number) is some(best) and overtime.find(@number) is some(puzzle) {
+    <span class="result"><Result best={best} par={puzzle.par}/></span>
+  }
+}
+
+view Result(best: Size?, par: Size) {
+  <small>
+    if best is some(moves) { "best {moves}, " } "par {par}"
+  </small>
+  <Mugs count={best.map(moves => scores.mugs(moves, par)) else 0}/>
 }

@@ -1,5 +1,6 @@
-import test_tabs { BrowserTab, css, open_tab, wait }
-import ./helpers { open_storm, press, report }
+import clock { FakeClock }
+import test_tabs { BrowserTab, becomes_true, css, open_blank_tab, open_tab, wait }
+import ./helpers { open_storm, press, report, shown_best }
 
 with test_tabs
 
@@ -80,4 +81,55 @@ test "each random storm is a new one, and its address opens it for someone else"
   friend = open_tab(tab.address(), browser: "friend")
   wait(1s)
   expect title(friend) == title(tab) and friend.texts(css(".person")) == tab.texts(css(".person"))
+}
+
+// What the open Inbox says with the button for today's storm, and how many mugs it has there.
+fn todays_result(tab: BrowserTab) -> (List<Text>, Int) {
+  (tab.texts(css(".today small")), tab.count(css(".today img:not(.missing)")))
+}
+
+fn look_at_today(tab: BrowserTab) -> (List<Text>, Int) {
+  tab.click("Inbox")
+  shown = todays_result(tab)
+  tab.click("Close")
+  shown
+}
+
+const noon_on_9_january_2027 = 1_799_496_000_000
+
+test "today's storm shows its result once it's won, and only on its own day"
+    with Clock = FakeClock { ms: noon_on_9_january_2027 } {
+  tab = open_storm(1)
+  tab.click("Inbox")
+  expect tab.texts(css(".today")) == ["Today's storm"] and tab.count(css(".today .mugs")) == 0
+  press(tab, "Today's storm")
+  expect title(tab) == "Storm 20270109"
+  for label in ["Write to design", "Write to sales", "Remove Pam from sales"] { press(tab, label) }
+  expect report(tab)[0] == "Total silence, in 3 moves." and shown_best(tab) == "3"
+  expect look_at_today(tab) == (["best 3, par 2"], 2) and tab.texts(css(".waiting")) == ["12"]
+
+  for label in ["Restart", "Write to design", "Remove Pam from sales"] { press(tab, label) }
+  for label in ["Step away", "Inbox"] { tab.click(label) }
+  expect becomes_true(10s, () => shown_best(tab) != "3" or todays_result(tab).1 != 2)
+  expect report(tab)[0] == "Total silence, in 2 moves." and shown_best(tab) == "2"
+  expect todays_result(tab) == (["best 2, par 2"], 3)
+
+  tab.close()
+  wait(24h)
+  later = open_storm(20270109)
+  expect look_at_today(later) == ([], 0) and shown_best(later) == "2"
+}
+
+test "today's result follows the device's date, even while the Inbox is open" {
+  // The test's clock starts at 23:00 on 28 February there, when it's 1 March in UTC.
+  tab = open_blank_tab()
+  tab.set_time_zone("Pacific/Honolulu")
+  tab.store(:local, "please-stop-replying.scores", `{"best":[[20270228,9],[20270301,2]]}`)
+  tab.visit("/")
+  tab.click("Inbox")
+  expect todays_result(tab) == (["best 9, par 2"], 1)
+  wait(1h)
+  expect todays_result(tab) == (["best 2, par 2"], 3)
+  tab.click("Today's storm")
+  expect title(tab) == "Storm 20270301" and shown_best(tab) == "2"
 }

@@ -60,7 +60,8 @@ fn set_scene(tab: BrowserTab, scene: Scene) {
     :help => ["How to play"]
   }
 
-  wins = List.filled_by(11, at => "[{at + 1},12]").join(",")
+  // The last of these is today's storm.
+  wins = List.filled_by(11, at => "[{at + 1},12]").join(",") + ",[20270301,12]"
   tab.store(:local, "please-stop-replying.scores", `{"best":[` + wins + "]}")
   for label in labels { tap(tab, label) }
   expect tab.has_text(css("body"), scene.shows)
