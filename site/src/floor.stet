@@ -45,6 +45,18 @@ pub fn Floor.new(plan: Str) -> Floor {
     }
   }
 
+  Floor.of(hubs, seats)
+}
+
+// Each seat has a person's mark, as in a floor plan.
+pub fn Floor.of(take hubs: List<Spot>, seats: [(Spot, u8)]) -> Floor {
+  claim result.opening.colleagues.size == seats.size
+  claim every person, (_, mark) in seats {
+    colleague = result.opening.colleagues[person]
+    (colleague.habit == :answers_anything) == (mark is 'a' | 'A')
+      and colleague.is_provoked() == (mark is 'A' | 'O')
+  }
+
   colleagues = seats.map(((desk, mark)) => colleague_at(desk, mark, hubs))
   Floor { desks: seats.map(seat => seat.0), hubs, opening: Office { colleagues } }
 }

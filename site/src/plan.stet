@@ -1,5 +1,6 @@
 // An office that a player builds, on a honeycomb of five rows of six spots. A link spells it as its
 // marks, such as "xAoxxx-omoxxx-xooxxx-xxxxxx-xxxxxx".
+import ./floor { Floor, Spot }
 
 pub const row_count = 5
 pub const row_size = 6
@@ -21,6 +22,16 @@ pub table Mark | letter: u8 | is_person: Bool | is_eager: Bool | has_written: Bo
   eager        | 'a'        | true            | true           | false
   picky_writer | 'O'        | true            | false          | true
   eager_writer | 'A'        | true            | true           | true
+}
+
+pub fn Mark.person(is_eager: Bool, has_written: Bool) -> Mark {
+  claim result.is_person and result.is_eager == is_eager and result.has_written == has_written
+
+  if is_eager {
+    if has_written { :eager_writer } else { :eager }
+  } else {
+    if has_written { :picky_writer } else { :picky }
+  }
 }
 
 pub type Excess = too_many_people | too_many_lists
@@ -105,3 +116,98 @@ pub fn Plan.read(marks: Str) -> Plan? {
 
 // A plan's marks give back that very plan, so no two plans have the same marks.
 pub proof fn marks_read_back(plan: Plan) { claim Plan.read(plan.marks()) == plan }
+
+// The second and fourth rows are set half a spot to the right.
+pub fn spot_at(place: Place) -> Spot {
+  row = place / row_size
+  Spot { column: place % row_size * 2 + row % 2, row }
+}
+
+fn Plan.places_of(self, fits: fn(Mark) -> Bool) -> List<Place> {
+  var places = List<Place>()
+  for place, mark in @spots {
+    if fits(mark) { places.push(place) }
+  }
+
+  places
+}
+
+// Where each person is, and where each list is, by their numbers.
+pub fn Plan.people(self) -> List<Place> {
+  claim every place: Place { result.has(place) == @spots[place].is_person }
+  claim every later in 0..result.size {
+    every earlier in 0..later { result[earlier] < result[later] }
+  }
+
+  @places_of(mark => mark.is_person)
+}
+
+pub fn Plan.lists(self) -> List<Place> {
+  claim every place: Place { result.has(place) == (@spots[place] == :list) }
+  claim every later in 0..result.size {
+    every earlier in 0..later { result[earlier] < result[later] }
+  }
+
+  @places_of(mark => mark == :list)
+}
+
+pub fn Plan.floor(self) -> Floor {
+  claim result.desks == @people().map(spot_at) and result.hubs == @lists().map(spot_at)
+  claim result.opening.colleagues.size == result.desks.size
+
+  // Each person has the habit that their mark gives, and is on just the lists next to them. Those
+  // who have just written are the ones who send round 0's mail.
+  claim every person, place in @people() {
+    colleague = result.opening.colleagues[person]
+    (colleague.habit == :answers_anything) == @spots[place].is_eager
+      and colleague.is_provoked() == @spots[place].has_written
+      and every list: Size {
+        colleague.lists.has(list)
+          == (list < result.hubs.size and result.hubs[list].is_next_to(spot_at(place)))
+      }
+  }
+
+  seats = @people().map(place => (spot_at(place), @spots[place].letter))
+  prove every person, place in @people() {
+    @spots[place].is_person and seats[person].1 == @spots[place].letter
+  }
+
+  Floor.of(@lists().map(spot_at), seats)
+}
+
+// The people who have no list next to them, and the lists that have nobody.
+pub fn Plan.faults(self) -> List<Place> {
+  claim every place: Place { result.has(place) == @is_at_fault(place) }
+
+  (people, lists) = (@people(), @lists())
+  people.filter(place => is_apart(place, lists)) + lists.filter(place => is_apart(place, people))
+}
+
+pub spec fn Plan.is_at_fault(self, place: Place) -> Bool {
+  @spots[place] != :nothing and not any other: Place {
+    spot_at(other).is_next_to(spot_at(place))
+      and if @spots[place] == :list { @spots[other].is_person } else { @spots[other] == :list }
+  }
+}
+
+fn is_apart(place: Place, others: [Place]) -> Bool {
+  not others.any(other => spot_at(other).is_next_to(spot_at(place)))
+}
+
+// The plan of a storm's floor. Every storm's fits, though some have to move half a spot right.
+pub fn Plan.copy_of(floor: Floor) -> Plan {
+  var spots = List.filled(spot_count, Mark.nothing)
+  for hub in floor.hubs { spots[place_of(hub)] = :list }
+  for person, colleague in floor.opening.colleagues {
+    spots[place_of(floor.desks[person])] =
+      Mark.person(colleague.habit == :answers_anything, colleague.is_provoked())
+  }
+
+  Plan.of(spots) catch _ { panic("a floor is over a limit") }
+}
+
+fn place_of(spot: Spot) -> Place {
+  across = (spot.column + 1 - spot.row % 2) / 2
+  if across >= row_size { panic("a floor is too wide") }
+  spot.row * row_size + across
+}

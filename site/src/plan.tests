@@ -1,3 +1,6 @@
+import ./overtime
+import ./story
+
 fn read(marks: Str) -> Plan { Plan.read(marks) else panic("those marks are damaged") }
 
 test "marks are read in rows, and each letter has its meaning" {
@@ -35,11 +38,43 @@ test "a full office takes no more, but its people and lists can be changed" {
     == "xAaaax-amamox-maAmax-amamax-xaxxxx"
 }
 
-test "whatever is built reads back from its marks" (changes: List<(Place, Mark)>) {
+fn built_by(changes: [(Place, Mark)]) -> Plan {
   var plan = Plan.empty()
   for (place, mark) in changes {
     plan = plan.with_mark(place, mark) catch _ { continue }
   }
 
-  expect Plan.read(plan.marks()) == plan
+  plan
+}
+
+test "whatever is built reads back from its marks" (changes: List<(Place, Mark)>) {
+  expect Plan.read(built_by(changes).marks()) == built_by(changes)
+}
+
+test "people are on the lists next to them, and the second and fourth rows are set to the right" {
+  floor = read("omamox-Aaoaxx-xxmxxx-xooxxx-xxxxxx").floor()
+  expect floor.opening.colleagues.map(it => it.lists)
+    == [[0], [0, 1], [1], [0], [0, 2], [1, 2], [1], [2], [2]]
+  expect floor.opening.provoked() == [3]
+}
+
+test "the end of one row isn't next to the start of the next" {
+  expect read("xxxxxm-oxxxxx-xxxxxx-xxxxxx-xxxxxx").faults() == [6, 5]
+  expect read("xxxxxx-xxxxxm-oxxxxx-xxxxxx-xxxxxx").faults() == [12, 11]
+  expect read("xxxxxm-xxxxxo-xxxxxm-xxxxxx-mmxxoo").faults() == [28, 29, 24, 25]
+}
+
+test "a copy of any storm has the same office, in the same shape" {
+  floor = (overtime.find(each(1..=40)) else panic("no such storm")).floor
+  copied = Plan.copy_of(floor).floor()
+  expect copied.opening == floor.opening
+  shift = copied.hubs[0].column - floor.hubs[0].column
+  expect copied.desks + copied.hubs
+    == (floor.desks + floor.hubs).map(spot => Spot { ..spot, column: spot.column + shift })
+}
+
+expect Plan.copy_of(story.storms[0].floor).marks() == "xAoxxx-omoxxx-xooxxx-xxxxxx-xxxxxx"
+
+test "a copy of a built storm has the same marks" (changes: List<(Place, Mark)>) {
+  expect Plan.copy_of(built_by(changes).floor()) == built_by(changes)
 }
