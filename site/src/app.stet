@@ -48,9 +48,9 @@ view Page() {
     <main>
       <section class="stage" aria-label="Game">
         <p class="advice">
-          <b>"Storm {session.storm.number}"</b><span>{session.storm.advice}</span>
+          <b>{session.storm.title()}</b><span>{session.storm.advice}</span>
         </p>
-        <div class="floor"><Board key={session.storm.number}/><SilenceStamp/></div>
+        <div class="floor"><Board key={session.storm.id}/><SilenceStamp/></div>
         <Legend/>
         <Controls/>
       </section>

@@ -57,7 +57,8 @@ const pleas: List<Text> = [
 // No two people say the same thing in one round.
 pub fn reply(storm: Storm, round: Size, person: Size) -> Text {
   lines = if storm.name_of(person) == "Gary" { from_gary } else { replies }
-  lines[((storm.number - 1) * 5 + round * 12 + person) % lines.size]
+  first_line = if storm.id is :numbered(number) { (number - 1) * 5 } else { 0 }
+  lines[(first_line + round * 12 + person) % lines.size]
 }
 
 pub fn plea(round: Size) -> Text { pleas[(round - 1) % pleas.size] }

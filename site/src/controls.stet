@@ -80,9 +80,11 @@ view Advice(suggestion: Hint) {
 view MainButton() {
   match session.announced {
     :silent => {
-      <a class="button primary" href="?storm={session.storm.number + 1}" autofocus>
-        "Next storm"<Icon name={icons.arrow_right}/>
-      </a>
+      if session.storm.id is :numbered(number) {
+        <a class="button primary" href="?storm={number + 1}" autofocus>
+          "Next storm"<Icon name={icons.arrow_right}/>
+        </a>
+      }
     }
     :endless(_) => <button class="primary" autofocus on.click={session.undo()}>
       "Back to your desk"

@@ -32,16 +32,17 @@ pub view Inbox(on.choose) {
     </button>
   </div>
   <ol>
-    for puzzle in story.storms key puzzle.number {
-      best = progress.best(puzzle.number)
+    for at, puzzle in story.storms key at {
+      number = at + 1
+      best = progress.best(puzzle.id)
       <li>
         <a
-          href="?storm={puzzle.number}"
+          href="?storm={number}"
           class.unsolved={best is none}
-          aria-current={if puzzle.number == session.storm.number { "page" }}
+          aria-current={if puzzle.id == session.storm.id { "page" }}
           on.click={on.choose()}
         >
-          <span class="place">"{puzzle.number}"</span>
+          <span class="place">"{number}"</span>
           <span class="subject">{puzzle.subject}</span>
           <Result best={best} par={puzzle.par}/>
         </a>
@@ -62,7 +63,7 @@ view TodaysResult() {
   }
 
   // Finding the par means generating the storm, so that's only done once it has been won.
-  if progress.best(@number) is some(best) and overtime.find(@number) is some(puzzle) {
+  if progress.best(:numbered(@number)) is some(best) and overtime.find(@number) is some(puzzle) {
     <span class="result"><Result best={best} par={puzzle.par}/></span>
   }
 }

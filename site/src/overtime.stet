@@ -26,7 +26,7 @@ const emails: List<(Text, Text)> = [
 // Finds any storm by its number, whether or not it's in the story.
 pub fn find(number: Int) -> Storm? {
   claim (result is none) == not (1 <= number <= last_number)
-  claim if result is some(found) { found.number == number }
+  claim if result is some(found) { found.id == :numbered(number) }
 
   // A generated storm can be ended at par and no sooner, and that takes a message.
   claim if result is some(found) and number > story.storms.size {
@@ -49,7 +49,7 @@ fn generate(number: Int) -> Storm {
     floor = restaffed(floors[rng.below(floors.size)], edit rng)
     par = par_if_good(floor) else continue
     advice = "You're on overtime. This takes {par} moves, and at least one of them is a message."
-    return Storm { number, subject, body, advice, floor, par }
+    return Storm { id: :numbered(number), subject, body, advice, floor, par }
   }
 }
 

@@ -179,7 +179,9 @@ fn Sitting.expect_verdict(self) {
     expect report(@tab) == ["Total silence, in {moves.with_noun("move", "moves")}.", remark]
     expect @tab.texts(css(".stamp")) == ["Silence"]
     expect @tab.attribute(css(".stamp .mugs"), "aria-label") == "{mugs} of 3 mugs"
-    expect @tab.attribute("Next storm", "href") == "?storm={@puzzle.number + 1}"
+    if @puzzle.id is :numbered(number) {
+      expect @tab.attribute("Next storm", "href") == "?storm={number + 1}"
+    }
   } else if @model.repeat() is some(since) {
     expect report(@tab) == [
       "Left alone, this storm is endless.",

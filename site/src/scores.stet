@@ -1,20 +1,20 @@
 // The player's best results.
 import json { Json }
 
-// The fewest moves in which each storm has been won, by its number.
-pub data Scores { best: Map<Int, Size> = Map() }
-Scores is Json
+// The fewest moves in which each storm has been won, by its number or by its marks.
+pub data Scores<Id: Key + Copy + Owned> { best: Map<Id, Size> = Map() }
+Scores<Id: Json> is Json
 
 // A win that has been recorded, with the best that its storm had until then.
-pub type Win { storm: Int, moves: Size, earlier_best: Size? }
+pub type Win<Id> { storm: Id, moves: Size, earlier_best: Size? }
 
-pub fn Scores.record(edit self, storm: Int, moves: Size) -> Win {
+pub fn Scores.record(edit self, storm: Id, moves: Size) -> Win<Id> {
   // A worse win never replaces a better one, and no other storm's result is touched.
   claim @best.get(storm) == min(moves, (old @best).get(storm) else moves)
-  claim every other: Int { other == storm or @best.get(other) == (old @best).get(other) }
+  claim every other: Id { other == storm or @best.get(other) == (old @best).get(other) }
 
   // If this win is held back, every storm's best is just what it was before.
-  claim every shown: Int { @best_without(result, shown) == (old @best).get(shown) }
+  claim every shown: Id { @best_without(result, shown) == (old @best).get(shown) }
 
   win = Win { storm, moves, earlier_best: @best.get(storm) }
   @best[storm] = min(moves, win.earlier_best else moves)
@@ -22,7 +22,7 @@ pub fn Scores.record(edit self, storm: Int, moves: Size) -> Win {
 }
 
 // A storm's best, leaving out a win that's being held back.
-pub fn Scores.best_without(self, held_back: Win?, storm: Int) -> Size? {
+pub fn Scores.best_without(self, held_back: Win<Id>?, storm: Id) -> Size? {
   claim if held_back is none { result == @best.get(storm) }
 
   // What another tab wins meanwhile still shows, if it's another storm or a better result.

@@ -42,7 +42,7 @@ live reply_time = if @is_hurried { 300ms } else { 600ms }
 // The verdict isn't announced until the mail that led to it has landed.
 pub live announced: Verdict = if @beat == :settled { @verdict } else { :raging }
 
-// The game is always the one that the storm's number, names and par belong to.
+// The game is always the one that the storm's id, names and par belong to.
 tested claim @game.offices[0] == @storm.floor.start()
 tested claim @is_away == @game.has_run_alone()
 
@@ -89,7 +89,7 @@ fn open(take chosen: Storm) {
 
 // A win is saved as soon as the moves are over, since the player may not stay to watch it.
 fn save_any_win() {
-  if @game.is_won() { progress.record(@storm.number, @game.moves.size) }
+  if @game.is_won() { progress.record(@storm.id, @game.moves.size) }
 }
 
 // It's shown once it has been announced, or once `rewind` has left its ending.

@@ -1,9 +1,13 @@
 // A storm is one puzzle, with the names of the people and lists in it.
 import ./floor { Floor }
 import ./office { Move }
+import ./plan { Plan }
+
+// A storm that a player has built is known by its plan, whatever its subject.
+pub type StormId = numbered(Int) | custom(Plan)
 
 pub data Storm {
-  number: Int,
+  id: StormId,
   subject: Text,
   // The email that started it all.
   body: Text,
@@ -28,6 +32,13 @@ const picky_names: List<Text> = [
 
 pub fn staff_number(name: Str) -> Size {
   (eager_names + picky_names).find(name) else panic("nobody has that name")
+}
+
+pub fn Storm.title(self) -> Text {
+  match @id {
+    :numbered(number) => "Storm {number}"
+    :custom(_) => "Custom storm"
+  }
 }
 
 pub fn Storm.name_of(self, person: Size) -> Text {

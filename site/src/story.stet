@@ -4,7 +4,7 @@ import ./storm { Storm }
 
 pub const storms: List<Storm> = [
   Storm {
-    number: 1,
+    id: :numbered(1),
     subject: "Has anyone seen my mug?",
     body: "It's blue. It says WORLD'S OKAYEST ACCOUNTANT. No questions asked.",
     advice: "Five people are about to reply all, but they only answer when exactly one message arrives. Press the kitchen list to send them a second.",
@@ -16,7 +16,7 @@ pub const storms: List<Storm> = [
       """),
   },
   Storm {
-    number: 2,
+    id: :numbered(2),
     subject: "Mug still missing",
     body: "Widening the search to Sales. I will personally respond to every lead.",
     advice: "Gary and Pam answer anything, so they keep setting each other off. Use the scissors to take one of them off the kitchen list.",
@@ -28,7 +28,7 @@ pub const storms: List<Storm> = [
       """),
   },
   Storm {
-    number: 3,
+    id: :numbered(3),
     subject: "Mug: a timeline",
     body: "9:02, rinsed it. 9:04, turned my back. I think we can all see the gap.",
     advice: "You needn't stop every reply yourself. Send one message to the right list, then step away and let the waves cancel.",
@@ -41,7 +41,7 @@ pub const storms: List<Storm> = [
       """),
   },
   Storm {
-    number: 4,
+    id: :numbered(4),
     subject: "Not accusing anyone",
     body: "But somebody in Design was seen drinking a liquid.",
     advice: "Two messages will do it. Point at a list to see who would be stopped, and who would be set off.",
@@ -53,7 +53,7 @@ pub const storms: List<Storm> = [
       """),
   },
   Storm {
-    number: 5,
+    id: :numbered(5),
     subject: "Mug amnesty, until 5 pm",
     body: "I have left a box by the elevator. I will not be watching the box.",
     advice: "This one takes a message and a removal. Someone who's removed still answers the mail that they already have.",
@@ -66,7 +66,7 @@ pub const storms: List<Storm> = [
       """),
   },
   Storm {
-    number: 6,
+    id: :numbered(6),
     subject: "The box is now also missing",
     body: "I was watching the box.",
     advice: "Of all these moves, just one ends the storm by itself. It's a message.",
@@ -80,7 +80,7 @@ pub const storms: List<Storm> = [
       """),
   },
   Storm {
-    number: 7,
+    id: :numbered(7),
     subject: "Looping in Legal",
     body: "Quick one: at what point does a mug become a hostage?",
     advice: "People who write in the same round rest in the same round. Getting them in step is as good as parting them.",
@@ -92,7 +92,7 @@ pub const storms: List<Storm> = [
       """),
   },
   Storm {
-    number: 8,
+    id: :numbered(8),
     subject: "Gary would like to recall a message",
     body: "Please don't open my last email. It was written in grief.",
     advice: "One message is enough, though it takes twenty rounds to work. Have faith.",
@@ -106,7 +106,7 @@ pub const storms: List<Storm> = [
       """),
   },
   Storm {
-    number: 9,
+    id: :numbered(9),
     subject: "Invitation: Mug Working Group",
     body: "Recurs daily. No end date. Bring your own mug, so I can look at it.",
     advice: "When two colleagues who answer anything are taking turns, no message will hush them. Part them.",
@@ -118,7 +118,7 @@ pub const storms: List<Storm> = [
       """),
   },
   Storm {
-    number: 10,
+    id: :numbered(10),
     subject: "Sighting in the east wing",
     body: "A blue object was seen at 11:40. It may have been a stapler. Stay alert.",
     advice: "In one wing, three people answer anything. A message can get two of them in step, but one of that pair is on a list too many.",
@@ -132,7 +132,7 @@ pub const storms: List<Storm> = [
       """),
   },
   Storm {
-    number: 11,
+    id: :numbered(11),
     subject: "A note from the CEO",
     body: "She says that we're a family, and that families don't reply all. Thoughts?",
     advice: "Words alone can end this one.",
@@ -146,7 +146,7 @@ pub const storms: List<Storm> = [
       """),
   },
   Storm {
-    number: 12,
+    id: :numbered(12),
     subject: "FOUND IT",
     body: "It was in the microwave. No need to reply.",
     advice: "Everyone has something to say. Use all that you've learned.",

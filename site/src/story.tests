@@ -3,9 +3,9 @@ import ./game { Game }
 import ./helpers { open_storm, press, report }
 import ./office { Move, Office }
 import ./solver
-import ./storm { list_names }
+import ./storm { StormId, list_names }
 
-expect storms.map(it => it.number) == [1, 2, 3, 4, 5, 6, 7, 8, 9, 10, 11, 12]
+expect storms.map(it => it.id) == List.filled_by(12, at => StormId.numbered(at + 1))
 
 test "each storm can be won at par, and no sooner" {
   set_time_limit(120s)
@@ -79,17 +79,17 @@ fn advised_moves(puzzle: Storm) -> List<Move> {
 }
 
 test "advice that gives a move leads to par, however it's read" {
-  var followed = List<Int>(), misleading = List<Text>()
+  var followed = List<StormId>(), misleading = List<Text>()
   for puzzle in storms {
     for move in advised_moves(puzzle) {
-      followed.push(puzzle.number)
+      followed.push(puzzle.id)
       next = puzzle.floor.start().after_move(move).after_replies()
       if solver.shortest(next, puzzle.par - 1) is none { misleading.push(puzzle.describe(move)) }
     }
   }
 
   expect misleading == []
-  expect followed == [1, 2, 2]
+  expect followed == [1, 2, 2].map(number => StormId.numbered(number))
 }
 
 test "the second storm's advice names the kitchen list" with test_tabs {

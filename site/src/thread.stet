@@ -15,7 +15,7 @@ pub view Thread() {
     <dl>
       <div><dt>"Moves"</dt><dd>"{session.game.moves.size}"</dd></div>
       <div><dt>"Par"</dt><dd>"{session.storm.par}"</dd></div>
-      if progress.best(session.storm.number) is some(best) {
+      if progress.best(session.storm.id) is some(best) {
         <div><dt>"Best"</dt><dd>"{best}"</dd></div>
       }
       <div><dt>"Replies"</dt><dd>"{session.reply_counts.sum()}"</dd></div>
