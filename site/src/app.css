@@ -12,6 +12,10 @@ main { flex: 1; min-height: 0; display: grid; grid-template: minmax(0, 1fr) / mi
 .advice b { flex: none; padding: 0.2rem 0.6rem; border-radius: 1rem; background: var(--ink); color: white; font-size: 0.85rem }
 .waiting { padding: 0 0.45rem; border-radius: 1rem; background: var(--alarm); color: white; font-size: 0.8rem; font-weight: 700 }
 
+main.notice { display: flex; flex-direction: column; align-items: center; justify-content: center; gap: 0.8rem; padding: 3rem 1rem; background: var(--sheet); border: 2px solid var(--ink); border-radius: 1rem; text-align: center }
+.notice h2, .notice p { margin: 0 }
+.notice h2 { font-size: 1.5rem }
+
 .overlay { width: 38rem; border: 2px solid var(--ink) }
 .title { display: flex; align-items: center; justify-content: space-between }
 .title h2 { margin: 0; font-size: 1.5rem }
@@ -26,6 +30,12 @@ main { flex: 1; min-height: 0; display: grid; grid-template: minmax(0, 1fr) / mi
   main { display: flex; flex-direction: column }
   .stage { height: clamp(38rem, 100dvh - 4.5rem, 56rem) }
   .floor { padding: 0.25rem }
+}
+
+/* The honeycomb is never stood on its end, so on a phone it needs less height than a game does. */
+@media (max-width: 599px) {
+  .building { height: auto }
+  .building .floor { flex: none }
 }
 
 /* On a phone that's on its side, the controls go beside the office. */

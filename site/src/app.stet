@@ -3,10 +3,14 @@ import widgets/dialog
 import widgets/shortcuts { Command }
 import widgets/tooltips
 import ./board { Board }
-import ./controls { Controls }
+import ./controls { Controls, EditorControls }
+import ./editor { Tools }
 import ./help { Help, Legend }
+import ./honeycomb { Honeycomb }
 import ./inbox { Inbox }
+import ./link { Draft }
 import ./progress
+import ./route
 import ./session
 import ./sound
 import ./stamp { SilenceStamp }
@@ -45,20 +49,50 @@ fn hear_key(event: KeyEvent) {
 view Page() {
   <div class="app light" on.keydown={hear_key(event)}>
     <TopBar/>
-    <main>
-      <section class="stage" aria-label="Game">
-        <p class="advice">
-          <b>{session.storm.title()}</b><span>{session.storm.advice}</span>
-        </p>
-        <div class="floor"><Board key={session.storm.id}/><SilenceStamp/></div>
-        <Legend/>
-        <Controls/>
-      </section>
-      <Thread/>
-    </main>
+    match route.destination {
+      :numbered(_) => <GameScreen/>
+      :build(draft) => <EditorScreen draft={draft}/>
+      :damaged => <DamagedScreen/>
+    }
     if @overlay is some(overlay) { <OverlayDialog shown={overlay}/> }
     <tooltips.Tooltips/>
   </div>
+}
+
+view GameScreen() {
+  <main>
+    <section class="stage" aria-label="Game">
+      <p class="advice"><b>{session.storm.title()}</b><span>{session.storm.advice}</span></p>
+      <div class="floor"><Board key={session.storm.id}/><SilenceStamp/></div>
+      <Legend/>
+      <Controls/>
+    </section>
+    <Thread/>
+  </main>
+}
+
+view EditorScreen(draft: Draft) {
+  <main>
+    <section class="stage building" aria-label="Editor">
+      <p class="advice">
+        <b>"Build a storm"</b>
+        <span>"Choose a tool, then press a spot. People are on the lists next to them."</span>
+      </p>
+      <div class="floor"><Honeycomb built={draft.plan}/></div>
+      <Tools/>
+      <EditorControls/>
+    </section>
+  </main>
+}
+
+view DamagedScreen() {
+  <main class="notice">
+    <h2>"This link is damaged."</h2>
+    <p>"Part of it may have been lost on the way. Ask for it again, or choose another storm."</p>
+    <button class="primary" on.click={@overlay = :inbox}>
+      <Icon name={icons.inbox}/>"Open the Inbox"
+    </button>
+  </main>
 }
 
 view TopBar() {

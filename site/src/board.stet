@@ -25,7 +25,9 @@ pub view Board() {
     role="group"
     aria-label="The office"
   >
-    for list in 0..@plan.hubs.size { <Rug list={list}/> }
+    for list, hub in @plan.hubs key list {
+      <Rug list={list} hub={hub} desks={session.shown.members(list).map(it => @plan.desks[it])}/>
+    }
     if session.preview is some(forecast) {
       for next in forecast.next_wave {
         <circle class="next-wave" cx={@plan.desks[next].x} cy={@plan.desks[next].y} r="70"/>
@@ -41,11 +43,20 @@ pub view Board() {
 
 fn line(from: Point, to: Point) -> Text { "M{from.x} {from.y}L{to.x} {to.y}" }
 
-view Rug(list: Size) {
-  live spokes =
-    session.shown.members(list).map(member => line(@plan.hubs[list], @plan.desks[member]))
+pub view Rug(list: Size, hub: Point, desks: [Point]) {
+  <path class="rug list-{list}" d={desks.map(desk => line(hub, desk)).join("")}/>
+}
 
-  <path class="rug list-{list}" d={@spokes.join("")}/>
+pub view Wire(from: Point, to: Point, is_cut: Bool = false) {
+  <path class="wire" class.cut={is_cut} d={line(from, to)}/>
+}
+
+pub view Hub(list: Size) {
+  <g class="hub">
+    <circle r="46"/>
+    <Icon name={icons.mail} x="-14" y="-31" width="28" height="28"/>
+    <text y="12">{list_names[list]}</text>
+  </g>
 }
 
 view MailingList(list: Size) {
@@ -54,19 +65,10 @@ view MailingList(list: Size) {
   <g class="list-{list}">
     // Someone who's been removed keeps a cut wire.
     for member in session.storm.floor.opening.members(list) {
-      <path
-        class="wire"
-        class.cut={not session.shown.allows(:remove(member, list))}
-        d={line(@hub, @plan.desks[member])}
-      />
+      is_cut = not session.shown.allows(:remove(member, list))
+      <Wire from={@hub} to={@plan.desks[member]} is_cut={is_cut}/>
     }
-    <MoveButton move={:write(list)} at={@hub}>
-      <g class="hub">
-        <circle r="46"/>
-        <Icon name={icons.mail} x="-14" y="-31" width="28" height="28"/>
-        <text y="12">{list_names[list]}</text>
-      </g>
-    </MoveButton>
+    <MoveButton move={:write(list)} at={@hub}><Hub list={list}/></MoveButton>
     for member in session.game.office().members(list) {
       <MoveButton move={:remove(member, list)} at={@hub.toward(@plan.desks[member], 0.44)}>
         <circle r="28" fill="transparent"/>

@@ -8,6 +8,7 @@
 .report p { margin: 0.15rem 0 0; font-size: 0.9rem; color: var(--muted-foreground) }
 .won { color: var(--quiet) }
 .lost { color: var(--alarm) }
+.report .refusal { color: var(--alarm); font-weight: 600 }
 
 /* This leaves room for the Endless stamp. */
 .report .lost + p { min-height: 2.4rem; margin-right: 7rem }

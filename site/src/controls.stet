@@ -3,6 +3,7 @@ import icons { Icon }
 import ./hint { Hint }
 import ./session
 import ./stamp { EndlessStamp }
+import ./workshop
 
 pub view Controls() {
   <div class="controls" tabindex="-1">
@@ -104,4 +105,19 @@ view MainButton() {
       </button>
     }
   }
+}
+
+pub view EditorControls() {
+  <div class="controls" tabindex="-1">
+    <div class="news">
+      <div class="report" role="status">
+        if workshop.refusal is some(reason) { <p class="refusal">{reason}</p> }
+      </div>
+    </div>
+    <div class="buttons">
+      <button disabled={not workshop.can_undo} on.click={workshop.undo_change()}>
+        <Icon name={icons.undo_2}/>"Undo"
+      </button>
+    </div>
+  </div>
 }

@@ -21,3 +21,22 @@ pub fn shown_best(tab: BrowserTab) -> Text? {
   at = try tab.texts(css("aside dt")).find("Best")
   tab.texts(css("aside dd"))[at]
 }
+
+// Opens an address, and waits for its par and for any mail to land.
+pub fn open_link(query: Str) -> BrowserTab {
+  tab = open_tab("/?{query}")
+  wait(1s)
+  tab
+}
+
+// One of the editor's spots. Rows and spots count from 1, as a link lists them.
+pub fn spot(row: Int, across: Int) -> Text { css("[aria-label^='Row {row}, spot {across}:']") }
+
+// Chooses one of the editor's tools, presses each of these spots, and waits for the par.
+pub fn put(tab: BrowserTab, tool: Str, spots: [(Int, Int)]) {
+  tab.click(tool)
+  for (row, across) in spots { tab.click(spot(row, across)) }
+  wait(1s)
+}
+
+pub fn names(tab: BrowserTab) -> List<Text> { tab.texts(css("main .person .name")) }

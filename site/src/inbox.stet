@@ -2,8 +2,10 @@
 import icons { Icon }
 import locale
 import router
+import ./link { Draft }
 import ./mugs { Mugs }
 import ./overtime
+import ./plan { Plan }
 import ./progress
 import ./scores
 import ./session
@@ -20,6 +22,11 @@ pub view Inbox(on.choose) {
     on.choose()
   }
 
+  fn build() {
+    router.push(Draft { plan: Plan.empty() }.build_address())
+    on.choose()
+  }
+
   <div class="row">
     <div class="today">
       <button on.click={go_to(todays_number())}>
@@ -30,6 +37,7 @@ pub view Inbox(on.choose) {
     <button on.click={go_to(1000 + Random.below(99_000))}>
       <Icon name={icons.dices}/>"A random storm"
     </button>
+    <button on.click={build()}><Icon name={icons.hammer}/>"Build a storm"</button>
   </div>
   <ol>
     for at, puzzle in story.storms key at {
@@ -39,7 +47,7 @@ pub view Inbox(on.choose) {
         <a
           href="?storm={number}"
           class.unsolved={best is none}
-          aria-current={if puzzle.id == session.storm.id { "page" }}
+          aria-current={if session.is_open and puzzle.id == session.storm.id { "page" }}
           on.click={on.choose()}
         >
           <span class="place">"{number}"</span>

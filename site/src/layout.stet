@@ -31,7 +31,7 @@ pub fn Point.toward(self, other: Point, fraction: F64) -> Point {
   Point { x: @x + (other.x - @x) * fraction, y: @y + (other.y - @y) * fraction }
 }
 
-fn point_of(spot: Spot) -> Point {
+pub fn point_of(spot: Spot) -> Point {
   row_height = (spacing * 0.75.sqrt()).round()
   Point { x: F64(spot.column) * spacing / 2.0, y: F64(spot.row) * row_height }
 }

@@ -7,6 +7,7 @@ import ./office { Move }
 import ./overtime
 import ./progress
 import ./round
+import ./route
 import ./sound
 import ./storm { Storm }
 import ./story
@@ -19,6 +20,9 @@ const move_time = 380ms
 pub var storm = story.storms[0]
 pub var game = Game(story.storms[0].floor.start())
 
+// The last storm stays above while the page shows something else, but it can't be played.
+pub var is_open = false
+
 // While the player is away, the rounds play themselves.
 pub var is_away = false
 pub var beat = Beat.settled
@@ -29,7 +33,7 @@ pub var aim: Move? = none
 pub var suggestion: Hint? = none
 
 live verdict = @game.verdict()
-pub live can_move = @verdict == :raging and not @is_away
+pub live can_move = @is_open and @verdict == :raging and not @is_away
 pub live can_undo = @is_away or not @game.moves.is_empty()
 pub live rounds = round.all(@storm.floor, @game)
 pub live reply_counts = @rounds.map(played => played.writers().size)
@@ -67,13 +71,18 @@ pub live shown = match @beat {
   :settled => @preview?.deciding else @game.office()
 }
 
-live requested = router.query("storm")?.to_int()
+task follow_address {
+  restart on route.destination
+
+  match route.destination {
+    :numbered(requested) => open_numbered(requested)
+    :build(_) | :damaged => close()
+  }
+}
 
 // An address that names no storm leads to the first one that hasn't been won.
-task follow_address {
-  restart on @requested
-
-  if @requested is some(number) and overtime.find(number) is some(found) {
+fn open_numbered(requested: Int?) {
+  if requested is some(number) and overtime.find(number) is some(found) {
     open(found)
   } else {
     router.replace("?storm={progress.unsolved.first() else 1}")
@@ -83,8 +92,14 @@ task follow_address {
 fn open(take chosen: Storm) {
   @game = Game(chosen.floor.start())
   @storm = chosen
+  @is_open = true
   rewind(0)
   act_out_round()
+}
+
+fn close() {
+  @is_open = false
+  rewind(0)
 }
 
 // A win is saved as soon as the moves are over, since the player may not stay to watch it.

@@ -41,8 +41,10 @@ pub fn Storm.title(self) -> Text {
   }
 }
 
-pub fn Storm.name_of(self, person: Size) -> Text {
-  colleagues = @floor.opening.colleagues
+pub fn Storm.name_of(self, person: Size) -> Text { name_on(@floor, person) }
+
+pub fn name_on(floor: Floor, person: Size) -> Text {
+  colleagues = floor.opening.colleagues
   habit = colleagues[person].habit
   rank = colleagues[..person].count(other => other.habit == habit)
   if habit == :answers_anything { eager_names[rank] } else { picky_names[rank] }

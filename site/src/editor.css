@@ -1,0 +1,14 @@
+.tools { display: flex; justify-content: center; gap: 0.4rem; padding: 0.3rem 0.5rem 0.6rem }
+.tools button { gap: 0.4rem; padding-inline: 0.6rem }
+.tools button[aria-pressed="true"], .tools button[aria-pressed="true"]:hover { background: var(--typing); color: var(--ink); box-shadow: inset 0 0 0 1px var(--ink) }
+
+.sign { display: grid; flex: none; place-items: center; min-width: 2rem; height: 1.4rem; border-radius: 1rem; font-size: 0.8rem; font-weight: 700 }
+.for-list { background: #0d8577; color: white }
+.for-picky { background: var(--ink); color: white }
+.for-eager { background: var(--alarm); color: white }
+.for-wrote { background: #dcdbe6; font-style: italic }
+
+@media (max-width: 1199px) {
+  .tools { gap: 0.2rem; padding-inline: 0.25rem }
+  .tools button { flex: 0 1 7rem; flex-direction: column; justify-content: start; gap: 0.15rem; min-width: 0; height: auto; padding: 0.3rem 0.1rem; font-size: 0.7rem; line-height: 1.1; white-space: normal }
+}

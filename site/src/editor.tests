@@ -1,0 +1,84 @@
+import test_tabs { BrowserTab, css, wait }
+import ./helpers { names, open_link, open_storm, press, put, spot }
+
+with test_tabs
+
+const empty = "/?build=xxxxxx-xxxxxx-xxxxxx-xxxxxx-xxxxxx"
+
+fn refusal(tab: BrowserTab) -> List<Text> { tab.texts(css(".refusal")) }
+
+test "names, habits and wires follow the office as it's built, and a reload keeps it" {
+  tab = open_storm(1)
+  for label in ["Inbox", "Build a storm"] { press(tab, label) }
+  expect tab.address() == empty and tab.count(css(".spot")) == 30 and names(tab) == []
+
+  put(tab, "List", [(3, 2)])
+  put(tab, "Answers exactly one", [(3, 3)])
+  expect names(tab) == ["Ana"] and tab.texts(css(".hub")) == ["kitchen"]
+
+  put(tab, "List", [(2, 3)])
+  put(tab, "Answers exactly one", [(2, 2)])
+  put(tab, "Answers anything", [(5, 6)])
+  put(tab, "Has just written", [(3, 3)])
+  if each(true, false) { tab.reload() }
+  expect tab.address() == "/?build=xxxxxx-xomxxx-xmOxxx-xxxxxx-xxxxxa"
+  expect names(tab) == ["Ana", "Ben", "Gary"] and tab.texts(css(".habit")) == ["=1", "=1", "any"]
+  expect tab.texts(css(".resting .name")) == ["Ben"]
+  expect tab.count(css(".list-0 .wire")) == 2 and tab.count(css(".list-1 .wire")) == 2
+  expect tab.name_of(spot(3, 2)) == "Row 3, spot 2: the sales list, with 2 people"
+  expect tab.name_of(spot(3, 3))
+    == "Row 3, spot 3: Ben, answers exactly one, on kitchen and sales, has just written"
+}
+
+test "Undo takes back each change in turn, and skips a press that changed nothing" {
+  tab = open_link(empty[2..])
+  var addresses = List<Text>()
+  for tool in ["List", "Answers anything", "Has just written", "Answers exactly one", "Erase"] {
+    addresses.push(tab.address())
+    put(tab, tool, [(2, 2)])
+  }
+
+  put(tab, "Erase", [(2, 2)])
+  put(tab, "Has just written", [(2, 2)])
+  expect refusal(tab) == ["Only a person can have just written."]
+  expect addresses.map(address => address[16..17]).join("") == "xmaAO"
+  for address in reverse addresses {
+    tab.click("Undo")
+    expect tab.address() == address and refusal(tab) == []
+  }
+
+  expect tab.is_disabled("Undo")
+}
+
+test "changes add nothing to the history, and Undo never brings back another office" {
+  tab = open_storm(3)
+  for label in ["Inbox", "Build a storm"] { press(tab, label) }
+  put(tab, "List", [(1, 1), (1, 3), (1, 5)])
+  for label in ["Inbox", "Build a storm"] { press(tab, label) }
+  expect tab.address() == empty and tab.is_disabled("Undo")
+  put(tab, "List", [(5, 1)])
+  tab.back()
+  expect tab.texts(css(".hub")) == ["kitchen", "sales", "design"] and tab.is_disabled("Undo")
+  tab.back()
+  expect tab.texts(css(".advice b")) == ["Storm 3"]
+}
+
+test "a fifteenth person and a seventh list are refused, with the reason" {
+  full = "build=xoaaax-amamox-maamax-amamax-xaxxxx"
+  tab = open_link(full)
+  put(tab, "List", [(1, 1)])
+  expect refusal(tab) == ["An office has room for only 6 lists."]
+  put(tab, each("Answers exactly one", "Answers anything"), [(1, 1)])
+  expect refusal(tab) == ["An office has room for only 14 people."]
+  expect tab.address() == "/?{full}" and tab.is_disabled("Undo")
+}
+
+test "the storm that was left for the editor stops, and its keys do nothing" {
+  tab = open_storm(8)
+  for label in ["Write to sales", "Inbox", "Build a storm"] { press(tab, label) }
+  tab.press("s")
+  wait(1m)
+  expect tab.stored_keys(:local) == []
+  tab.click("Inbox")
+  expect tab.count(css("dialog [aria-current]")) == 0
+}

@@ -1,0 +1,16 @@
+import test_tabs { css }
+import ./helpers { open_link, press }
+
+test "a damaged link says so, shows no office, and offers the Inbox" with test_tabs {
+  query = each(
+    "build=oooooo-oooooo-oooxxx-xxxxxx-xxxxxx",
+    "build=",
+    "build=mug&storm=2",
+    "build=xAoxxx-omoxxx-xooxxx-xxxxxx-xxxxxx&subject={"e".repeat(61)}",
+  )
+  tab = open_link(query)
+  expect tab.is_visible("This link is damaged.") and tab.address() == "/?{query}"
+  expect tab.count(css(".person, .hub, .spot, .advice, aside")) == 0
+  for target in ["Open the Inbox", css("a[href='?storm=2']")] { press(tab, target) }
+  expect tab.texts(css(".advice b")) == ["Storm 2"]
+}

@@ -1,0 +1,81 @@
+// All that the player can do to the office that they're building.
+import extra/undo
+import router
+import ./link { Draft }
+import ./plan { Mark, Place, Plan }
+import ./route
+
+pub table Tool | label: Str {
+  list         | "List"
+  picky        | "Answers exactly one"
+  eager        | "Answers anything"
+  wrote        | "Has just written"
+  erase        | "Erase"
+}
+
+pub var tool = Tool.list
+
+// Why the last change was turned down.
+pub var refusal: Text? = none
+
+var history = undo.History<Plan>.new(max_steps: Size.largest())
+
+pub live can_undo = @history.can_undo()
+
+live draft: Draft? = if route.destination is :build(draft) { draft } else { none }
+
+// Each change replaces the address, so an address that comes any other way is another office.
+task start_afresh {
+  restart on router.url, router.arrival
+
+  if router.arrival == :replaced { return }
+  @history.clear()
+  @refusal = none
+  @tool = :list
+}
+
+pub fn pick(chosen: Tool) {
+  @tool = chosen
+  @refusal = none
+}
+
+// What a tool makes of a spot, if it can be used there.
+fn Tool.applied_to(self, was: Mark) -> Mark? {
+  match self {
+    :list => Mark.list
+    :picky => Mark.person(false, was.has_written)
+    :eager => Mark.person(true, was.has_written)
+    :wrote if was.is_person => Mark.person(was.is_eager, not was.has_written)
+    :wrote => none
+    :erase => Mark.nothing
+  }
+}
+
+pub fn use_tool(place: Place) {
+  before = @draft else return
+  mark = @tool.applied_to(before.plan.spots[place]) else {
+    @refusal = "Only a person can have just written."
+    return
+  }
+
+  changed = before.plan.with_mark(place, mark) catch excess {
+    @refusal = match excess {
+      :too_many_people => "An office has room for only {plan.most_people} people."
+      :too_many_lists => "An office has room for only {plan.most_lists} lists."
+    }
+    return
+  }
+
+  if changed != before.plan { @history.record(before.plan) }
+  keep(Draft { ..before, plan: changed })
+}
+
+pub fn undo_change() {
+  var earlier = copy @draft else return
+  if @history.undo(edit earlier.plan) { keep(earlier) }
+}
+
+fn keep(changed: Draft) {
+  @refusal = none
+  router.replace(changed.build_address())
+}
