@@ -1,6 +1,8 @@
 // The bar under the office, which says what's happening and has the buttons that suit it.
 import icons { Icon }
 import ./hint { Hint }
+import ./par { Finding }
+import ./route
 import ./session
 import ./stamp { EndlessStamp }
 import ./workshop
@@ -111,7 +113,13 @@ pub view EditorControls() {
   <div class="controls" tabindex="-1">
     <div class="news">
       <div class="report" role="status">
-        if workshop.refusal is some(reason) { <p class="refusal">{reason}</p> }
+        (headline, remark) = verdict_on(route.finding)
+        <strong class.won={route.finding is some(:par(_))}>{headline}</strong>
+        if workshop.refusal is some(reason) {
+          <p class="refusal">{reason}</p>
+        } else {
+          <p>{remark}</p>
+        }
       </div>
     </div>
     <div class="buttons">
@@ -120,4 +128,15 @@ pub view EditorControls() {
       </button>
     </div>
   </div>
+}
+
+fn verdict_on(finding: Finding?) -> (Text, Text) {
+  match finding {
+    none => ("Working out par…", "You can go on building.")
+    some(:unwired) => ("Everyone needs a list, and every list needs someone.", "See the red spots.")
+    some(:nobody_wrote) => ("Nobody has just written.", "Someone has to send the first email.")
+    some(:dies_down) => ("This dies down by itself.", "Try more people who answer anything.")
+    some(:too_hard) => ("This takes more than {par.most_moves} moves.", "Try fewer people or wires.")
+    some(:par(moves)) => ("Par {moves}", "Play it, or dare a colleague to end it.")
+  }
 }

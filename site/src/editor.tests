@@ -1,5 +1,6 @@
-import test_tabs { BrowserTab, css, wait }
-import ./helpers { names, open_link, open_storm, press, put, spot }
+import sim { always }
+import test_tabs { BrowserTab, css, open_tab, wait }
+import ./helpers { names, open_link, open_storm, press, put, report, spot }
 
 with test_tabs
 
@@ -81,4 +82,60 @@ test "the storm that was left for the editor stops, and its keys do nothing" {
   expect tab.stored_keys(:local) == []
   tab.click("Inbox")
   expect tab.count(css("dialog [aria-current]")) == 0
+}
+
+fn status(tab: BrowserTab) -> Text { report(tab)[0] }
+
+fn is_at_fault(tab: BrowserTab, row: Int, across: Int) -> Bool {
+  tab.count(css(".fault[aria-label^='Row {row}, spot {across}:']")) == 1
+}
+
+test "the editor says the first thing that applies, as the first storm is built from nothing" {
+  tab = open_storm(5)
+  for label in ["Inbox", "Build a storm"] { press(tab, label) }
+  expect status(tab) == "Nobody has just written."
+  put(tab, "List", [(2, 2)])
+  expect status(tab) == "Everyone needs a list, and every list needs someone."
+  expect tab.count(css(".fault")) == 1 and is_at_fault(tab, 2, 2)
+  put(tab, "Answers exactly one", [(1, 2), (1, 3), (3, 2), (3, 3), (2, 1), (2, 3)])
+  expect status(tab) == "Nobody has just written." and tab.count(css(".fault")) == 0
+  put(tab, "Has just written", [(1, 2)])
+  expect status(tab) == "This dies down by itself."
+  put(tab, "Answers anything", [(1, 2)])
+  expect status(tab) == "Par 1"
+  tab.reload()
+  wait(1s)
+  expect status(tab) == "Par 1" and names(tab) == ["Gary", "Ana", "Ben", "Mei", "Omar", "Ines"]
+
+  put(tab, "Answers anything", [(1, 1)])
+  expect status(tab) == "Everyone needs a list, and every list needs someone."
+  expect tab.count(css(".fault")) == 1 and is_at_fault(tab, 1, 1)
+}
+
+const fullest = "/?build=xoaaax-amamox-maAmax-amamax-xaxxxx"
+
+// A test's worker takes no real time, so this doesn't time the search.
+test "the fullest office takes more than four moves" {
+  set_time_limit(2m)
+  tab = open_tab(fullest)
+  expect status(tab) == "Working out par…"
+  wait(3s)
+  expect status(tab) == "This takes more than 4 moves."
+}
+
+test "a search that's overtaken by a change is never heard from" {
+  set_time_limit(2m)
+  tab = open_tab(fullest)
+  for target in ["Has just written", spot(3, 3)] { tab.click(target) }
+  always(() => status(tab) == "Nobody has just written.", () => wait(5s))
+}
+
+test "the last office's par goes at once, and isn't shown for the next" {
+  tab = open_link("build=omamox-Aaoaxx-xxmxxx-xooxxx-xxxxxx")
+  expect status(tab) == "Par 2"
+  for target in ["Answers anything", spot(4, 3)] { tab.click(target) }
+  expect status(tab) == "Working out par…"
+  tab.click("Undo")
+  always(() => status(tab) != "Par 3", () => wait(1s))
+  expect status(tab) == "Par 2"
 }

@@ -17,6 +17,7 @@ fn enlarged_at(at: Point) -> Text { "translate({at.x} {at.y}) scale(1.2)" }
 
 pub view Honeycomb(built: Plan) {
   live drawn = built.floor()
+  live faults = built.faults()
   live desks = @drawn.desks.map(layout.point_of)
   live hubs = @drawn.hubs.map(layout.point_of)
 
@@ -48,6 +49,8 @@ pub view Honeycomb(built: Plan) {
       <path
         id="spot-{place}"
         class="spot"
+        class.fault={@faults.has(place)}
+        aria-description={if @faults.has(place) { "At fault" }}
         d={hexagon}
         transform="translate({middle_of(place).x} {middle_of(place).y})"
         role="button"
