@@ -4,7 +4,7 @@ import widgets/shortcuts { Command }
 import widgets/tooltips
 import ./board { Board }
 import ./controls { Controls, EditorControls }
-import ./editor { Tools }
+import ./editor { Compose, Tools }
 import ./help { Help, Legend }
 import ./honeycomb { Honeycomb }
 import ./inbox { Inbox }
@@ -15,33 +15,49 @@ import ./session
 import ./sound
 import ./stamp { SilenceStamp }
 import ./thread { Thread }
+import ./workshop { Tool }
 
 table Overlay | title: Str {
   inbox       | "Inbox"
   help        | "How to play"
 }
 
-type Shortcut = step_away | undo | restart | hint | show(Overlay)
+type Shortcut = step_away | undo | restart | hint | pick(Tool) | undo_change | show(Overlay)
 
-const commands: List<Command<Shortcut>> = [
+const game_commands: List<Command<Shortcut>> = [
   Command { id: :step_away, label: "Step away", keys: "s" },
   Command { id: :undo, label: "Undo", keys: "z" },
   Command { id: :restart, label: "Restart", keys: "r" },
   Command { id: :hint, label: "Hint", keys: "h" },
+]
+
+const editor_commands: List<Command<Shortcut>> =
+  Tool.all.map(tool => Command { id: :pick(tool), label: tool.label, keys: "{Int(tool) + 1}" })
+    + [Command { id: :undo_change, label: "Undo", keys: "z" }]
+
+const page_commands: List<Command<Shortcut>> = [
   Command { id: :show(:inbox), label: "Inbox", keys: "i" },
   Command { id: :show(:help), label: "How to play", keys: "?" },
 ]
+
+live commands = match route.destination {
+  :build(_) => editor_commands + page_commands
+  _ if session.is_open => game_commands + page_commands
+  _ => page_commands
+}
 
 var overlay: Overlay? = none
 var listener = shortcuts.Listener()
 
 fn hear_key(event: KeyEvent) {
-  shortcut = @listener.press(event, commands) else return
+  shortcut = @listener.press(event, @commands) else return
   match shortcut {
     :step_away => session.step_away()
     :undo => session.undo()
     :restart => session.rewind(0)
     :hint => session.ask_for_hint()
+    :pick(tool) => workshop.pick(tool)
+    :undo_change => workshop.undo_change()
     :show(shown) => @overlay = shown
   }
 }
@@ -82,6 +98,7 @@ view EditorScreen(draft: Draft) {
       <Tools/>
       <EditorControls/>
     </section>
+    <Compose subject={draft.subject}/>
   </main>
 }
 
@@ -131,7 +148,7 @@ view OverlayDialog(shown: Overlay) {
       :inbox => <Inbox on.choose={@overlay = none}/>
       :help => {
         <Help/>
-        <shortcuts.Sheet commands={commands}/>
+        <shortcuts.Sheet commands={@commands}/>
       }
     }
   </dialog.Dialog>

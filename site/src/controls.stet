@@ -133,7 +133,7 @@ pub view EditorControls() {
 fn verdict_on(finding: Finding?) -> (Text, Text) {
   match finding {
     none => ("Working out par…", "You can go on building.")
-    some(:unwired) => ("Everyone needs a list, and every list needs someone.", "See the red spots.")
+    some(:unwired) => ("Everyone needs a list, and every list needs someone.", "The spots at fault are red.")
     some(:nobody_wrote) => ("Nobody has just written.", "Someone has to send the first email.")
     some(:dies_down) => ("This dies down by itself.", "Try more people who answer anything.")
     some(:too_hard) => ("This takes more than {par.most_moves} moves.", "Try fewer people or wires.")

@@ -8,6 +8,13 @@
 .for-eager { background: var(--alarm); color: white }
 .for-wrote { background: #dcdbe6; font-style: italic }
 
+aside { background: white; border: 2px solid var(--ink); border-radius: 1rem; overflow-y: auto }
+header { display: grid; gap: 0.25rem; padding: 0.9rem 1rem 0.75rem; border-bottom: 1px solid var(--rule) }
+h2 { margin: 0 0 0.3rem; font-size: 1.25rem; line-height: 1.2 }
+input { width: 100%; min-width: 0 }
+ol { display: grid; gap: 0.3rem; margin: 0.9rem 1rem; padding-left: 1.3rem; font-size: 0.9rem; line-height: 1.35 }
+p { margin: 0.9rem 1rem; font-size: 0.85rem; line-height: 1.35; color: var(--muted-foreground) }
+
 @media (max-width: 1199px) {
   .tools { gap: 0.2rem; padding-inline: 0.25rem }
   .tools button { flex: 0 1 7rem; flex-direction: column; justify-content: start; gap: 0.15rem; min-width: 0; height: auto; padding: 0.3rem 0.1rem; font-size: 0.7rem; line-height: 1.1; white-space: normal }

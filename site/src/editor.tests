@@ -139,3 +139,62 @@ test "the last office's par goes at once, and isn't shown for the next" {
   always(() => status(tab) != "Par 3", () => wait(1s))
   expect status(tab) == "Par 2"
 }
+
+test "an office can be built by the keys alone" {
+  tab = open_link(empty[2..])
+  tab.focus("Inbox")
+
+  // Some of these arrows are at an edge, where they do nothing.
+  for key in "tab left up enter right 3 space 4 enter left down 2 enter 5 enter z".words() {
+    tab.press(key)
+  }
+
+  expect tab.address() == "/?build=mAxxxx-oxxxxx-xxxxxx-xxxxxx-xxxxxx"
+  for key in "down down down down right right right right right right right".words() {
+    tab.press(key)
+  }
+
+  expect tab.is_focused(spot(5, 6))
+  tab.press("tab")
+  expect tab.is_focused("List")
+  tab.press("shift+tab")
+  expect tab.is_focused(spot(5, 6))
+  tab.press("?")
+  expect tab.texts(css("dialog kbd kbd")) == ["1", "2", "3", "4", "5", "Z", "I", "?"]
+}
+
+test "a held key changes a spot once" {
+  tab = open_link("build=maxxxx-xxxxxx-xxxxxx-xxxxxx-xxxxxx")
+  tab.click("Has just written")
+  tab.focus(spot(1, 2))
+  key = each("enter", "space")
+  tab.key_down(key)
+  for _ in 0..3 { tab.key_repeat(key) }
+  tab.key_up(key)
+  expect tab.address().starts_with("/?build=mAxxxx")
+}
+
+test "the subject is kept by a reload and by Undo, and typing it presses no shortcut" {
+  tab = open_link(empty[2..])
+  put(tab, "List", [(1, 1), (1, 2)])
+  subject = " 2 zebras + I: 100% <b>sure</b>? #1 & build=x é🦓 "
+  tab.type("Subject", subject)
+  expect tab.count(css(".hub")) == 2 and tab.attribute("List", "aria-pressed") == "true"
+  tab.click("Undo")
+  tab.reload()
+  expect tab.value("Subject") == subject and tab.count(css(".hub")) == 1
+}
+
+test "the subject stops at sixty characters, however many bytes each is" {
+  letter = each("e", "🦓")
+  tab = open_link(empty[2..])
+  if each(true, false) {
+    tab.type("Subject", letter.repeat(62))
+  } else {
+    tab.paste("Subject", letter.repeat(70))
+  }
+
+  expect tab.value("Subject") == letter.repeat(60)
+  tab.reload()
+  expect tab.value("Subject") == letter.repeat(60) and tab.is_visible("60 of 60 characters")
+}

@@ -1,10 +1,12 @@
 .honeycomb { display: block; width: 100%; height: 100%; user-select: none }
+.pieces { pointer-events: none }
 
-.cell { fill: #fffdf8cc; stroke: #b9ae92; stroke-width: 3; stroke-linejoin: round }
-
-.spot { fill: transparent; stroke-linejoin: round; cursor: pointer; outline: none; touch-action: manipulation; -webkit-tap-highlight-color: transparent }
-.fault { fill: #cf2e3c22; stroke: var(--alarm); stroke-width: 9; stroke-dasharray: 22 12 }
+/* The margin keeps a spot that the keyboard reaches from under the bar of controls. */
+.spot { scroll-margin-bottom: 9rem; fill: var(--paper); stroke: var(--rule); stroke-width: 3; stroke-linejoin: round; cursor: pointer; outline: none; touch-action: manipulation; -webkit-tap-highlight-color: transparent }
+.spot.taken { fill: var(--sheet) }
+.spot.fault { fill: #fbd9dc; stroke: var(--alarm); stroke-width: 8; stroke-dasharray: 20 12 }
+.spot:focus-visible { stroke: var(--ink); stroke-width: 10 }
 
 @media (hover: hover) {
-  .spot:hover { fill: #ffd84d40 }
+  .spot:hover { fill: #ffeea8 }
 }

@@ -1,4 +1,4 @@
-// Draws the office that's being built, with a button over each of its spots.
+// Draws the office that's being built, on a honeycomb in which each spot is a button.
 import ./board { Hub, Rug, Wire }
 import ./floor { Floor }
 import ./layout { Point }
@@ -17,15 +17,43 @@ fn enlarged_at(at: Point) -> Text { "translate({at.x} {at.y}) scale(1.2)" }
 
 pub view Honeycomb(built: Plan) {
   live drawn = built.floor()
+  // Tab stops at just one spot, and the arrows move from there.
+  var cursor: Place = 0
   live faults = built.faults()
   live desks = @drawn.desks.map(layout.point_of)
   live hubs = @drawn.hubs.map(layout.point_of)
 
+  // A key that's held down repeats, but it's still one press.
+  fn hear_key(event: KeyEvent, place: Place) {
+    if event.key is "Enter" | " " {
+      if not event.repeat { workshop.use_tool(place) }
+    } else {
+      if event.alt or event.meta { return }
+      Window.focus("spot-{reached_by(event.key, place) else return}")
+    }
+
+    event.prevent_default()
+  }
+
   <svg class="honeycomb" viewBox="-88 -100 1111 788" role="group" aria-label="The office">
-    <g aria-hidden="true">
-      for place in 0..spot_count {
-        <path class="cell" d={hexagon} transform="translate({middle_of(place).x} {middle_of(place).y})"/>
-      }
+    for place in 0..spot_count {
+      <path
+        id="spot-{place}"
+        class="spot"
+        class.taken={built.spots[place] != :nothing}
+        class.fault={@faults.has(place)}
+        aria-description={if @faults.has(place) { "At fault" }}
+        d={hexagon}
+        transform="translate({middle_of(place).x} {middle_of(place).y})"
+        role="button"
+        tabindex={if place == @cursor { 0 } else { -1 }}
+        aria-label="Row {place / row_size + 1}, spot {place % row_size + 1}: {contents(@drawn, place)}"
+        on.focus={@cursor = place}
+        on.click={workshop.use_tool(place)}
+        on.keydown={hear_key(event, place)}
+      />
+    }
+    <g class="pieces" aria-hidden="true">
       for list, hub in @hubs key list {
         <Rug list={list} hub={hub} desks={@drawn.opening.members(list).map(it => @desks[it])}/>
       }
@@ -45,20 +73,19 @@ pub view Honeycomb(built: Plan) {
         </g>
       }
     </g>
-    for place in 0..spot_count {
-      <path
-        id="spot-{place}"
-        class="spot"
-        class.fault={@faults.has(place)}
-        aria-description={if @faults.has(place) { "At fault" }}
-        d={hexagon}
-        transform="translate({middle_of(place).x} {middle_of(place).y})"
-        role="button"
-        aria-label="Row {place / row_size + 1}, spot {place % row_size + 1}: {contents(@drawn, place)}"
-        on.click={workshop.use_tool(place)}
-      />
-    }
   </svg>
+}
+
+// Where an arrow key leads, which is nowhere new at an edge. That's none for any other key.
+fn reached_by(key: Str, from: Place) -> Place? {
+  across = from % row_size
+  match key {
+    "ArrowLeft" => if across > 0 { from - 1 } else { from }
+    "ArrowRight" => if across < row_size - 1 { from + 1 } else { from }
+    "ArrowUp" => Place.of(from - row_size) else from
+    "ArrowDown" => Place.of(from + row_size) else from
+    else => none
+  }
 }
 
 fn contents(drawn: Floor, place: Place) -> Text {

@@ -1,7 +1,7 @@
 // All that the player can do to the office that they're building.
 import extra/undo
 import router
-import ./link { Draft }
+import ./link { Draft, Subject }
 import ./plan { Mark, Place, Plan }
 import ./route
 
@@ -73,6 +73,19 @@ pub fn use_tool(place: Place) {
 pub fn undo_change() {
   var earlier = copy @draft else return
   if @history.undo(edit earlier.plan) { keep(earlier) }
+}
+
+// A full subject takes no more, and one that's pasted is cut to fit.
+pub fn set_subject(typed: Str) {
+  before = @draft else return
+  if Subject.of(typed) is none and before.subject.char_count() == link.longest_subject { return }
+  var subject = ""
+  for char in typed.chars {
+    if subject.char_count() == link.longest_subject { break }
+    subject.push_char(char)
+  }
+
+  keep(Draft { ..before, subject })
 }
 
 fn keep(changed: Draft) {
