@@ -66,7 +66,8 @@ view Page() {
   <div class="app light" on.keydown={hear_key(event)}>
     <TopBar/>
     match route.destination {
-      :numbered(_) => <GameScreen/>
+      :office(_) if not session.is_open => <WaitingScreen/>
+      :numbered(_) | :office(_) => <GameScreen/>
       :build(draft) => <EditorScreen draft={draft}/>
       :damaged => <DamagedScreen/>
     }
@@ -96,10 +97,14 @@ view EditorScreen(draft: Draft) {
       </p>
       <div class="floor"><Honeycomb built={draft.plan}/></div>
       <Tools/>
-      <EditorControls/>
+      <EditorControls draft={draft}/>
     </section>
     <Compose subject={draft.subject}/>
   </main>
+}
+
+view WaitingScreen() {
+  <main class="notice"><h2 role="status">"Working out par…"</h2></main>
 }
 
 view DamagedScreen() {

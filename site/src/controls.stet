@@ -1,6 +1,8 @@
 // The bar under the office, which says what's happening and has the buttons that suit it.
 import icons { Icon }
+import router
 import ./hint { Hint }
+import ./link { Draft }
 import ./par { Finding }
 import ./route
 import ./session
@@ -109,12 +111,14 @@ view MainButton() {
   }
 }
 
-pub view EditorControls() {
+pub view EditorControls(draft: Draft) {
+  live has_par = route.finding is some(:par(_))
+
   <div class="controls" tabindex="-1">
     <div class="news">
       <div class="report" role="status">
         (headline, remark) = verdict_on(route.finding)
-        <strong class.won={route.finding is some(:par(_))}>{headline}</strong>
+        <strong class.won={@has_par}>{headline}</strong>
         if workshop.refusal is some(reason) {
           <p class="refusal">{reason}</p>
         } else {
@@ -125,6 +129,9 @@ pub view EditorControls() {
     <div class="buttons">
       <button disabled={not workshop.can_undo} on.click={workshop.undo_change()}>
         <Icon name={icons.undo_2}/>"Undo"
+      </button>
+      <button class="primary" disabled={not @has_par} on.click={router.push(draft.office_address())}>
+        <Icon name={icons.play}/>"Play"
       </button>
     </div>
   </div>

@@ -100,9 +100,9 @@ test "the editor says the first thing that applies, as the first storm is built 
   put(tab, "Answers exactly one", [(1, 2), (1, 3), (3, 2), (3, 3), (2, 1), (2, 3)])
   expect status(tab) == "Nobody has just written." and tab.count(css(".fault")) == 0
   put(tab, "Has just written", [(1, 2)])
-  expect status(tab) == "This dies down by itself."
+  expect status(tab) == "This dies down by itself." and tab.is_disabled("Play")
   put(tab, "Answers anything", [(1, 2)])
-  expect status(tab) == "Par 1"
+  expect status(tab) == "Par 1" and tab.is_enabled("Play")
   tab.reload()
   wait(1s)
   expect status(tab) == "Par 1" and names(tab) == ["Gary", "Ana", "Ben", "Mei", "Omar", "Ines"]
@@ -134,7 +134,7 @@ test "the last office's par goes at once, and isn't shown for the next" {
   tab = open_link("build=omamox-Aaoaxx-xxmxxx-xooxxx-xxxxxx")
   expect status(tab) == "Par 2"
   for target in ["Answers anything", spot(4, 3)] { tab.click(target) }
-  expect status(tab) == "Working out par…"
+  expect status(tab) == "Working out par…" and tab.is_disabled("Play")
   tab.click("Undo")
   always(() => status(tab) != "Par 3", () => wait(1s))
   expect status(tab) == "Par 2"

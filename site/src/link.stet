@@ -1,5 +1,6 @@
 // What the page's address asks for.
 import ./plan { Plan, spells }
+import ./storm { Storm }
 
 pub const longest_subject = 60
 
@@ -9,12 +10,37 @@ pub type Subject = Text where it.char_count() <= longest_subject
 pub data Draft { plan: Plan, subject: Subject = "" }
 
 // The number is none if the address doesn't give one.
-pub type Destination = numbered(Int?) | build(Draft) | damaged
+pub type Destination = numbered(Int?) | office(Draft) | build(Draft) | damaged
 
 // The parameters of an address, once they've been decoded.
-pub data Query { build: Text? = none, subject: Text? = none, storm: Text? = none }
+pub data Query {
+  office: Text? = none,
+  build: Text? = none,
+  subject: Text? = none,
+  storm: Text? = none,
+}
 
 pub fn Query.destination(self) -> Destination {
+  // Marks that spell a plan open that very plan, with the link's subject. Any other marks, or too
+  // long a subject, open nothing.
+  spec given = if @office is not none { @office } else { @build }
+  spec words = @subject else ""
+  claim (result is :numbered(_)) == (given is none)
+  claim if result is :office(draft) | :build(draft) {
+    given is some(marks) and spells(marks, draft.plan.spots) and draft.subject == words
+  }
+
+  claim if given is some(marks) and words.char_count() <= 60 {
+    every built: Plan {
+      if spells(marks, built.spots) {
+        if @office is none { result is :build(_) } else { result is :office(_) }
+      }
+    }
+  }
+
+  claim if given is not none and words.char_count() > 60 { result == :damaged }
+
+  if @office is some(marks) { return :office(@draft(marks) else return :damaged) }
   if @build is some(marks) { return :build(@draft(marks) else return :damaged) }
   :numbered(@storm?.to_int())
 }
@@ -26,4 +52,22 @@ fn Query.draft(self, marks: Str) -> Draft? {
 pub fn Draft.build_address(self) -> Href {
   marks = @plan.marks()
   if @subject.is_empty() { "?build={marks}" } else { "?build={marks}&subject={@subject}" }
+}
+
+pub fn Draft.office_address(self) -> Href {
+  marks = @plan.marks()
+  if @subject.is_empty() { "?office={marks}" } else { "?office={marks}&subject={@subject}" }
+}
+
+pub fn Draft.storm(self, par: Size) -> Storm {
+  claim result.id == :custom(@plan) and result.floor == @plan.floor() and result.par == par
+
+  Storm {
+    id: :custom(@plan),
+    subject: @subject,
+    body: "This one isn't my fault. Somebody built it on purpose.",
+    advice: "Somebody built this office, and dares you to end its storm in {par.with_noun("move", "moves")}.",
+    floor: @plan.floor(),
+    par,
+  }
 }

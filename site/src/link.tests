@@ -3,6 +3,12 @@ import ./helpers { open_link, press }
 
 test "a damaged link says so, shows no office, and offers the Inbox" with test_tabs {
   query = each(
+    "office=xAoxxx-omoxxx-xooxxx-xxxxxx-xxxxx",
+    "office=xAoxxx-omoxxx-xooxxx-xxxxxx-xxxxxz",
+    "office=AmaAma-xxxxxx-AmaAma-mxxxxx-AmaAma",
+    "office=xAoxxx-omoxxx-xooxxx-xxxxxx-xxxxxx&subject={"e".repeat(61)}",
+    "office",
+    "office=%E0%A4%&build=xAoxxx-omoxxx-xooxxx-xxxxxx-xxxxxx",
     "build=oooooo-oooooo-oooxxx-xxxxxx-xxxxxx",
     "build=",
     "build=mug&storm=2",

@@ -6,12 +6,13 @@ import ./par { Finding, Rating }
 import ./plan { Plan }
 
 pub live destination = Query {
+  office: router.query("office"),
   build: router.query("build"),
   subject: router.query("subject"),
   storm: router.query("storm"),
 }.destination()
 
-live built: Plan? = if @destination is :build(draft) { draft.plan } else { none }
+live built: Plan? = if @destination is :office(draft) | :build(draft) { draft.plan } else { none }
 
 var latest: Rating? = none
 

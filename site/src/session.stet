@@ -3,6 +3,7 @@ import router
 import ./forecast { Forecast }
 import ./game { Game, Verdict }
 import ./hint { Hint }
+import ./link { Draft }
 import ./office { Move }
 import ./overtime
 import ./progress
@@ -72,10 +73,11 @@ pub live shown = match @beat {
 }
 
 task follow_address {
-  restart on route.destination
+  restart on route.destination, route.finding
 
   match route.destination {
     :numbered(requested) => open_numbered(requested)
+    :office(draft) => open_custom(draft)
     :build(_) | :damaged => close()
   }
 }
@@ -86,6 +88,16 @@ fn open_numbered(requested: Int?) {
     open(found)
   } else {
     router.replace("?storm={progress.unsolved.first() else 1}")
+  }
+}
+
+// Nothing is played until the par is known, and an office that has none goes to the editor.
+fn open_custom(draft: Draft) {
+  if route.finding is some(:par(moves)) {
+    open(draft.storm(moves))
+  } else {
+    close()
+    if route.finding is not none { router.replace(draft.build_address()) }
   }
 }
 

@@ -1,7 +1,7 @@
 aside { display: flex; flex-direction: column; background: white; border: 2px solid var(--ink); border-radius: 1rem; overflow: clip }
 
 header { padding: 0.9rem 1rem 0.75rem }
-h2 { margin: 0 0 0.3rem; font-size: 1.25rem; line-height: 1.2; text-wrap: wrap }
+h2 { margin: 0 0 0.3rem; font-size: 1.25rem; line-height: 1.2; text-wrap: wrap; overflow-wrap: anywhere }
 h2 span { color: var(--alarm) }
 p { margin: 0; font-size: 0.9rem; line-height: 1.35 }
 

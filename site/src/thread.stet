@@ -1,4 +1,5 @@
 // The email thread, which is also the record of the game.
+import unicode
 import ./chart { Chart }
 import ./chatter
 import ./progress
@@ -7,9 +8,12 @@ import ./session
 import ./storm { list_names }
 
 pub view Thread() {
+  live subject: Text =
+    if unicode.trim(session.storm.subject).is_empty() { "(no subject)" } else { session.storm.subject }
+
   <aside aria-label="The thread">
     <header>
-      <h2><span>{"RE: ".repeat(min(session.game.round() + 1, 3))}</span>{session.storm.subject}</h2>
+      <h2><span>{"RE: ".repeat(min(session.game.round() + 1, 3))}</span>{@subject}</h2>
       <p><b>"Gary wrote: "</b>{session.storm.body}</p>
     </header>
     <dl>
