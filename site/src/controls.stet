@@ -89,6 +89,10 @@ view MainButton() {
         <a class="button primary" href="?storm={number + 1}" autofocus>
           "Next storm"<Icon name={icons.arrow_right}/>
         </a>
+      } else {
+        <a class="button primary" href={Draft.copy_of(session.storm).build_address()} autofocus>
+          <Icon name={icons.pencil}/>"Edit a copy"
+        </a>
       }
     }
     :endless(_) => <button class="primary" autofocus on.click={session.undo()}>

@@ -1,7 +1,7 @@
 // Playing a storm that someone has built.
 import sim { always }
 import test_tabs { BrowserTab, css, open_tab, wait }
-import ./helpers { open_link, open_storm, press, put, report, shown_best }
+import ./helpers { names, open_link, open_storm, press, put, report, shown_best, spot }
 
 with test_tabs
 
@@ -46,7 +46,7 @@ test "a custom win is saved under its marks, and counts for no numbered storm" {
   }
 }
 
-test "a link's storm plays by the old rules, and its best is the same under any subject" {
+test "a link's storm plays by the old rules, and its best belongs to its marks alone" {
   tab = open_link("{yogurt}&subject=Who%20ate%20my%20%3Cb%3Eyogurt%3C%2Fb%3E%20%26%20why%3F")
   expect heading(tab) == ["Custom storm", "RE: Who ate my <b>yogurt</b> & why?"]
   expect shown_par(tab) == "2" and tab.texts(css(".typing .name")) == ["Ana", "Gary", "Raj"]
@@ -57,9 +57,22 @@ test "a link's storm plays by the old rules, and its best is the same under any 
   for label in ["Write to sales", "Remove Pam from kitchen"] { press(tab, label) }
   expect report(tab)[0] == "Total silence, in 2 moves." and not tab.is_visible("Next storm")
   expect tab.attribute(css(".stamp .mugs"), "aria-label") == "3 of 3 mugs"
+  expect tab.is_focused("Edit a copy")
 
   visit(tab, yogurt + each("", "&subject=", "&subject=%20%C2%A0"))
   expect heading(tab) == ["Custom storm", "RE: (no subject)"] and shown_best(tab) == "2"
+
+  press(tab, "Edit a copy")
+  expect tab.value("Subject") != "(no subject)"
+  for (target, name, par) in [
+    ("Answers anything", "Chad", 3), ("Undo", "Ines", 2), ("Answers anything", "Chad", 3),
+  ] {
+    if target == "Undo" { press(tab, target) } else { put(tab, target, [(4, 3)]) }
+    expect names(tab).last() == name and report(tab)[0] == "Par {par}"
+  }
+
+  press(tab, "Play")
+  expect shown_par(tab) == "3" and shown_best(tab) is none
 }
 
 test "a link shows no storm until its par is known" {
@@ -87,7 +100,7 @@ test "a link without a par opens in the editor, which says why, and Back leaves 
 
 test "an office that's too hard can be mended and played, and Back returns to the editor" {
   tab = open_link("office=AmaAma-xxxxxx-AmaAma-xxxxxx-Amaxxx")
-  expect tab.name_of(helpers.spot(5, 3)).contains("Gigi")
+  expect tab.name_of(spot(5, 3)).contains("Gigi")
   put(tab, "Has just written", [(5, 3)])
   expect report(tab)[0] == "Par 4"
   tab.click("Play")
@@ -126,4 +139,12 @@ test "tabs that win custom and numbered storms at the same time keep each other'
   expect first.stored(:local, key) == `{"best":[[1,2]]}`
   expect first.stored(:local, custom_key)
     == `{"best":{"xAoxxx-omoxxx-xooxxx-xxxxxx-xxxxxx":1,"xmamxx-aOooxx-xOmaxx-oOoOxx-xmamxx":1}}`
+}
+
+test "leaving an ending for the editor shows its win" {
+  tab = open_storm(8)
+  for label in ["Write to sales", "Step away"] { tab.click(label) }
+  expect tab.texts(css(".waiting")) == ["12"]
+  tab.click("Edit a copy")
+  expect tab.texts(css(".waiting")) == ["11"]
 }

@@ -198,3 +198,28 @@ test "the subject stops at sixty characters, however many bytes each is" {
   tab.reload()
   expect tab.value("Subject") == letter.repeat(60) and tab.is_visible("60 of 60 characters")
 }
+
+test "a copy is of the storm as it began, and has room for one more person" {
+  set_time_limit(2m)
+  tab = open_storm(12)
+  for label in ["Remove Gary from legal", "Edit a copy"] { press(tab, label) }
+  expect names(tab).size == 13 and tab.count(css(".hub")) == 6 and tab.is_disabled("Undo")
+  expect tab.name_of(spot(2, 4)) == "Row 2, spot 4: Gary, answers anything, on sales and legal"
+  expect tab.value("Subject") == "FOUND IT" and status(tab) == "Par 4"
+  put(tab, "List", [(1, 6)])
+  expect refusal(tab) == ["An office has room for only 6 lists."]
+  put(tab, "Answers exactly one", [(3, 1)])
+  expect names(tab).size == 14 and status(tab) == "Par 4" and refusal(tab) == []
+  put(tab, "Answers exactly one", [(1, 6)])
+  expect names(tab).size == 14 and refusal(tab) == ["An office has room for only 14 people."]
+}
+
+test "a copy of any storm has its people, subject and par" {
+  set_time_limit(3m)
+  tab = open_storm(each(1..=21))
+  (people, subject) = (names(tab), tab.texts(css("aside h2"))[0])
+  par = tab.texts(css("aside dd"))[1]
+  press(tab, "Edit a copy")
+  expect names(tab) == people and "RE: {tab.value("Subject")}" == subject
+  expect status(tab) == "Par {par}"
+}

@@ -49,6 +49,15 @@ fn Query.draft(self, marks: Str) -> Draft? {
   Draft { plan: try Plan.read(marks), subject: try Subject.of(@subject else "") }
 }
 
+pub fn Draft.copy_of(storm: Storm) -> Draft {
+  copied = match storm.id {
+    :numbered(_) => Plan.copy_of(storm.floor)
+    :custom(built) => built
+  }
+
+  Draft { plan: copied, subject: storm.subject }
+}
+
 pub fn Draft.build_address(self) -> Href {
   marks = @plan.marks()
   if @subject.is_empty() { "?build={marks}" } else { "?build={marks}&subject={@subject}" }

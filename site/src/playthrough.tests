@@ -181,6 +181,8 @@ fn Sitting.expect_verdict(self) {
     expect @tab.attribute(css(".stamp .mugs"), "aria-label") == "{mugs} of 3 mugs"
     if @puzzle.id is :numbered(number) {
       expect @tab.attribute("Next storm", "href") == "?storm={number + 1}"
+    } else {
+      expect @tab.texts(css(".buttons a")) == ["Edit a copy"]
     }
   } else if @model.repeat() is some(since) {
     expect report(@tab) == [

@@ -1,20 +1,26 @@
 // The email thread, which is also the record of the game.
+import icons { Icon }
 import unicode
 import ./chart { Chart }
 import ./chatter
+import ./link { Draft }
 import ./progress
 import ./round { Round }
 import ./session
 import ./storm { list_names }
 
 pub view Thread() {
-  live subject: Text =
-    if unicode.trim(session.storm.subject).is_empty() { "(no subject)" } else { session.storm.subject }
+  live subject: Text = if unicode.trim(session.storm.subject).is_empty() {
+    "(no subject)"
+  } else {
+    session.storm.subject
+  }
 
   <aside aria-label="The thread">
     <header>
       <h2><span>{"RE: ".repeat(min(session.game.round() + 1, 3))}</span>{@subject}</h2>
       <p><b>"Gary wrote: "</b>{session.storm.body}</p>
+      <Offers/>
     </header>
     <dl>
       <div><dt>"Moves"</dt><dd>"{session.game.moves.size}"</dd></div>
@@ -35,6 +41,20 @@ pub view Thread() {
       for played in session.rounds { <Messages played={played}/> }
     </div>
   </aside>
+}
+
+view Offers() {
+  live draft = Draft.copy_of(session.storm)
+  live is_custom = session.storm.id is :custom(_)
+
+  <div class="offers">
+    // Once a custom storm is won, this is the bar's main button.
+    if not (@is_custom and session.announced == :silent) {
+      <a class="button small" href={@draft.build_address()}>
+        <Icon name={icons.pencil}/>"Edit a copy"
+      </a>
+    }
+  </div>
 }
 
 view Messages(played: Round) {
