@@ -20,6 +20,9 @@ button:not(.ghost), .button { border: 2px solid var(--ink); border-radius: 0.6re
 button:not(.ghost, .primary) { background: white }
 button:not(.ghost, .primary, :disabled):hover { background: #fff5cf }
 
+/* At the foot of the window, a toast would cover the bar's buttons. */
+.toasts { --toasts-inset: 4rem 1rem auto auto }
+
 .list-0 { --list: #0d8577 }
 .list-1 { --list: #c25a0c }
 .list-2 { --list: #7d4fd3 }

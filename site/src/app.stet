@@ -12,10 +12,13 @@ import ./link { Draft }
 import ./progress
 import ./route
 import ./session
+import ./share
 import ./sound
 import ./stamp { SilenceStamp }
 import ./thread { Thread }
 import ./workshop { Tool }
+
+with share.Copier = share.BrowserCopier {}
 
 table Overlay | title: Str {
   inbox       | "Inbox"
@@ -72,6 +75,7 @@ view Page() {
       :damaged => <DamagedScreen/>
     }
     if @overlay is some(overlay) { <OverlayDialog shown={overlay}/> }
+    <share.Outcome/>
     <tooltips.Tooltips/>
   </div>
 }

@@ -6,6 +6,7 @@ import ./link { Draft }
 import ./par { Finding }
 import ./route
 import ./session
+import ./share
 import ./stamp { EndlessStamp }
 import ./workshop
 
@@ -133,6 +134,9 @@ pub view EditorControls(draft: Draft) {
     <div class="buttons">
       <button disabled={not workshop.can_undo} on.click={workshop.undo_change()}>
         <Icon name={icons.undo_2}/>"Undo"
+      </button>
+      <button disabled={not @has_par} on.click={share.copy_link(draft)}>
+        <Icon name={icons.link}/>"Copy link"
       </button>
       <button class="primary" disabled={not @has_par} on.click={router.push(draft.office_address())}>
         <Icon name={icons.play}/>"Play"

@@ -7,6 +7,7 @@ import ./link { Draft }
 import ./progress
 import ./round { Round }
 import ./session
+import ./share
 import ./storm { list_names }
 
 pub view Thread() {
@@ -48,6 +49,11 @@ view Offers() {
   live is_custom = session.storm.id is :custom(_)
 
   <div class="offers">
+    if @is_custom {
+      <button class="small" on.click={share.copy_link(@draft)}>
+        <Icon name={icons.link}/>"Copy link"
+      </button>
+    }
     // Once a custom storm is won, this is the bar's main button.
     if not (@is_custom and session.announced == :silent) {
       <a class="button small" href={@draft.build_address()}>

@@ -1,0 +1,65 @@
+import test_tabs { BrowserTab, css, open_tab, wait }
+import url
+import ./helpers { names, open_link, open_storm, press, report, spot }
+
+with test_tabs
+
+const marks = "xAoxxx-omoxxx-xooxxx-xxxxxx-xxxxxx"
+
+// A whole link's path and query.
+fn local_part(address: Text?) -> Text {
+  whole = address else panic("nothing was copied")
+  parts = url.parse(whole) else panic("that isn't a link")
+  expect parts.normalized_host() is not none
+  "{parts.path}?{parts.query else ""}"
+}
+
+test "Copy link works only while a par is shown" {
+  tab = open_link("build=xOoxxx-omoxxx-xooxxx-xxxxxx-xxxxxx")
+  expect tab.is_disabled("Copy link")
+  for target in ["Answers anything", spot(1, 2)] { tab.click(target) }
+  expect report(tab)[0] == "Working out par…" and tab.is_disabled("Copy link")
+  wait(1s)
+  press(tab, "Copy link")
+  expect local_part(tab.copied()) == "/?office={marks}" and tab.is_visible("Link copied.")
+}
+
+test "a copied link gives a colleague the same office and subject" {
+  set_time_limit(2m)
+  subject =
+    each("50% + 50%25 = a&subject=b#c?", "<b>é</b> \"q\" \\ /../", "🦓".repeat(60), " x  y ")
+  tab = open_link("build={marks}")
+  tab.type("Subject", subject)
+
+  // A move that has been made isn't part of the link.
+  if each(true, false) {
+    for label in ["Play", "Remove Ana from kitchen"] { press(tab, label) }
+  }
+
+  press(tab, "Copy link")
+  friend = open_tab(local_part(tab.copied()), browser: "friend")
+  wait(1s)
+  expect friend.texts(css(".advice b")) == ["Custom storm"] and names(friend) == names(tab)
+  press(friend, "Edit a copy")
+  expect friend.value("Subject") == subject and friend.address().starts_with("/?build={marks}&")
+}
+
+test "a numbered storm offers a copy to edit, but no link to copy" {
+  tab = open_storm(1)
+  expect tab.is_visible("Edit a copy") and not tab.is_visible("Copy link")
+}
+
+data Refusing {}
+
+Refusing is Copier {
+  fn write(self, _text: Str) -> Copier.write { :refused }
+}
+
+test "if the browser won't copy, the link is shown to be copied by hand" with Copier = Refusing {} {
+  tab = open_link("{each("build", "office")}={marks}&subject=Hi")
+  press(tab, "Copy link")
+  expect local_part(tab.value("Link")) == "/?office={marks}&subject=Hi" and tab.is_focused("Link")
+  expect not tab.is_visible("Link copied.")
+  tab.click("Done")
+  expect tab.count(css("dialog")) == 0
+}
