@@ -22,6 +22,7 @@ button:not(.ghost, .primary, :disabled):hover { background: #fff5cf }
 
 /* At the foot of the window, a toast would cover the bar's buttons. */
 .toasts { --toasts-inset: 4rem 1rem auto auto }
+.toast { border: 2px solid var(--ink); background: #fff5cf; font-weight: 600 }
 
 .list-0 { --list: #0d8577 }
 .list-1 { --list: #c25a0c }

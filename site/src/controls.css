@@ -11,7 +11,7 @@
 .report .refusal { color: var(--alarm); font-weight: 600 }
 
 /* This leaves room for the Endless stamp. */
-.report .lost + p { min-height: 2.4rem; margin-right: 7rem }
+.report .lost + p { min-height: 2.4rem; margin: 0 7rem 0 0 }
 
 .buttons { display: flex; gap: 0.4rem }
 .buttons > * { min-height: 2.6rem; white-space: nowrap }

@@ -1,4 +1,4 @@
-.tools { display: flex; justify-content: center; gap: 0.4rem; padding: 0.3rem 0.5rem 0.6rem }
+.tools { display: flex; flex-wrap: wrap; justify-content: center; gap: 0.4rem; padding: 0.3rem 0.5rem 0.6rem }
 .tools button { gap: 0.4rem; padding-inline: 0.6rem }
 .tools button[aria-pressed="true"], .tools button[aria-pressed="true"]:hover { background: var(--typing); color: var(--ink); box-shadow: inset 0 0 0 1px var(--ink) }
 
@@ -16,6 +16,6 @@ ol { display: grid; gap: 0.3rem; margin: 0.9rem 1rem; padding-left: 1.3rem; font
 p { margin: 0.9rem 1rem; font-size: 0.85rem; line-height: 1.35; color: var(--muted-foreground) }
 
 @media (max-width: 1199px) {
-  .tools { gap: 0.2rem; padding-inline: 0.25rem }
+  .tools { flex-wrap: nowrap; gap: 0.2rem; padding-inline: 0.25rem }
   .tools button { flex: 0 1 7rem; flex-direction: column; justify-content: start; gap: 0.15rem; min-width: 0; height: auto; padding: 0.3rem 0.1rem; font-size: 0.7rem; line-height: 1.1; white-space: normal }
 }

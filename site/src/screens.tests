@@ -1,16 +1,21 @@
 // What a player can see, on screens of each size.
 import test_tabs { BoundingBox, BrowserTab, css, open_blank_tab, wait }
+import ./helpers { report, spot }
 
 with test_tabs
 
 // A touch screen has larger buttons than a narrow window does.
-fn open_on_touch_screen(number: Int, width: Int, height: Int) -> BrowserTab {
+fn visit_on_touch_screen(query: Str, width: Int, height: Int) -> BrowserTab {
   tab = open_blank_tab()
   tab.add_touch_screen()
   tab.resize(width, height)
-  tab.visit("/?storm={number}")
+  tab.visit("/?{query}")
   wait(1s)
   tab
+}
+
+fn open_on_touch_screen(number: Int, width: Int, height: Int) -> BrowserTab {
+  visit_on_touch_screen("storm={number}", width, height)
 }
 
 // The wait also keeps two taps from counting as a double tap, whose second half is dropped.
@@ -171,10 +176,16 @@ fn is_within(box: BoundingBox, outer: BoundingBox) -> Bool {
     and box.y + box.height <= outer.y + outer.height
 }
 
-// Generated storms reuse the story's floors, so these are all the shapes that an office can have.
+// This one reaches every edge of the honeycomb.
+const widest_office = "office=Amaxxx-xxxxxx-xxxxxx-xxxAma-xxxxox"
+
+// Generated storms reuse the story's floors, so these are all the shapes that a numbered storm can
+// have. The last two are the largest and the smallest that can be built.
 test "the Endless stamp shows, and hides and moves nothing, in any office and at any size" {
   set_time_limit(5m)
-  tab = open_on_touch_screen(each(1..=12), 390, 740)
+  queries = List.filled_by(12, at => "storm={at + 1}")
+    + [widest_office, "office=Amxxxx-axxxxx-xxxxxx-xxxxxx-xxxxxx"]
+  tab = visit_on_touch_screen(each(queries), 390, 740)
   sizes = widths.map(width => (width, 740)) + short_screens + [(320, 280), (1920, 1080)]
   var offices = List<BoundingBox>()
   for (width, height) in sizes {
@@ -201,4 +212,74 @@ test "the Endless stamp shows, and hides and moves nothing, in any office and at
   }
 
   expect faults == []
+}
+
+test "nothing of the editor, a custom storm or a damaged link is cut off, at any size" {
+  set_time_limit(3m)
+  scenes: List<(Text, List<Text>)> = [
+    ("build=omomOx-OoxaxA-xmamxx-axaAxx-omamox", ["Answers anything", spot(5, 6)]),
+    ("build=AmaAma-xxxxxx-AmaAma-xxxxxx-Amaxxx", ["Has just written", spot(2, 1)]),
+    (widest_office, ["Copy link"]),
+    (widest_office, ["Remove Pam from kitchen", "Hint", "Step away", "Skip ahead"]),
+    (
+      "office=Amxxxx-axxxxx-xxxxxx-xxxxxx-xxxxxx",
+      ["Hint", "Remove Pam from kitchen", "Remove Pam from kitchen"],
+    ),
+    ("office=mug", []),
+  ]
+  (query, labels) = each(scenes)
+  tab = visit_on_touch_screen("{query}&subject={"W".repeat(60)}", 390, 740)
+  for label in labels { tap(tab, label) }
+  var faults = List<Text>()
+  for (width, height) in widths.map(width => (width, 740)) + short_screens {
+    tab.resize(width, height)
+    for part in ["html", "main", ".stage", ".tools", ".tools > *", ".buttons > *", "aside", "h2"] {
+      if tab.count(css(part)) > 0 and tab.overflows_horizontally(css(part)) {
+        faults.push("{part} at {width} by {height}")
+      }
+    }
+
+    if tab.count(css(".controls")) == 0 { continue }
+    if not tab.bounding_boxes(css(".report > *, .buttons > *"))
+        .all(it => is_within(it, bar_of(tab))) {
+      faults.push("the bar at {width} by {height}")
+    }
+  }
+
+  expect faults == []
+}
+
+test "an office can be built and played by touch, on the narrowest phone" {
+  set_time_limit(2m)
+  tab = open_on_touch_screen(1, 320, 568)
+  for label in ["Inbox", "Build a storm"] { tap(tab, label) }
+  expect tab.bounding_boxes(css(".spot, .tools > *"))
+    .all(it => it.width >= 40.0 and it.height >= 40.0)
+
+  // The rows stay rows, and the second is set half a spot to the right.
+  [first, next, below] = [spot(1, 1), spot(1, 2), spot(2, 1)].map(it => tab.bounding_box(it))
+    else panic("a spot is missing")
+  expect first.y == next.y and (below.x - (first.x + next.x) / 2.0).abs() < 1.0
+
+  for label in [
+    spot(5, 6), "Answers anything", spot(4, 6), spot(5, 5), "Has just written", spot(5, 5),
+  ] {
+    tap(tab, label)
+  }
+
+  expect report(tab)[0] == "Par 1"
+  tap(tab, "Play")
+  expect tab.address() == "/?office=xxxxxx-xxxxxx-xxxxxx-xxxxxa-xxxxAm"
+}
+
+test "each spot can be seen together with what the editor says, however short the screen" {
+  set_time_limit(3m)
+  (width, height) = each(short_screens)
+  tab = visit_on_touch_screen("build=xxxxxx-xxxxxx-xxxxxx-xxxxxx-xxxxxx", width, height)
+  tab.focus("Inbox")
+  for key in "tab down down down down right up up up up".words() {
+    tab.press(key)
+    (focused, bar) = (tab.bounding_box(css(".spot:focus")), bar_of(tab))
+    expect is_on_screen(focused, height) and is_on_screen(bar, height) and not focused.overlaps(bar)
+  }
 }
