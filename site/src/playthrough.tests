@@ -3,10 +3,12 @@ import random
 import test_tabs { BrowserTab, becomes_true, css, wait }
 import ./floor { Spot }
 import ./game { Game }
-import ./helpers { open_storm, report }
+import ./helpers { open_link, open_storm, report }
+import ./link { Draft }
 import ./model { Model, Staff, Worker }
 import ./office { Move }
 import ./overtime
+import ./plan { Plan }
 import ./solver
 import ./storm { Storm, list_names }
 
@@ -18,6 +20,13 @@ data Sitting { tab: BrowserTab, puzzle: Storm, model: Model }
 fn Sitting.new(number: Int) -> Sitting {
   puzzle = overtime.find(number) else panic("no such storm")
   Sitting { tab: open_storm(number), model: Model(puzzle), puzzle }
+}
+
+// This has as many people and lists as can be built.
+fn Sitting.in_fullest_office() -> Sitting {
+  marks = "xaOaax-amomox-maAmox-omamax-xoxxxx"
+  puzzle = Draft { plan: Plan.read(marks) else panic("those marks are damaged") }.storm(4)
+  Sitting { tab: open_link("office={marks}"), model: Model(puzzle), puzzle }
 }
 
 // Columns are 85 apart and rows 147, around the middle of the floor.
@@ -312,6 +321,21 @@ test "a win is judged by its moves, against its own storm's par" {
   for move in roundabout_win(sitting.puzzle, sitting.puzzle.par + each(0..4)) { sitting.play(move) }
   if not sitting.model.is_silent() { sitting.step_away() }
   expect sitting.model.is_silent()
+  sitting.expect_all()
+}
+
+test "the fullest custom storm is forecast, played and judged just as the model has it" {
+  set_time_limit(5m)
+  var sitting = Sitting.in_fullest_office()
+  sitting.expect_all()
+  for move in solver.shortest(sitting.puzzle.floor.start(), 4) else panic("par is out of reach") {
+    sitting.expect_forecast(move)
+    sitting.play(move)
+    sitting.expect_all()
+  }
+
+  if not sitting.model.is_silent() { sitting.step_away() }
+  expect sitting.model.wins == [4]
   sitting.expect_all()
 }
 

@@ -6,6 +6,7 @@ import ./hint { Hint }
 import ./link { Draft }
 import ./office { Move }
 import ./overtime
+import ./par { Finding }
 import ./progress
 import ./round
 import ./route
@@ -50,6 +51,13 @@ pub live announced: Verdict = if @beat == :settled { @verdict } else { :raging }
 // The game is always the one that the storm's id, names and par belong to.
 tested claim @game.offices[0] == @storm.floor.start()
 tested claim @is_away == @game.has_run_alone()
+
+// A link's storm has the link's office, and the par that was found for it.
+tested claim if @is_open and route.destination is :office(draft) {
+  @storm.id == :custom(draft.plan)
+    and @storm.floor == draft.plan.floor()
+    and route.finding == Finding.par(@storm.par)
+}
 
 // The page never announces what isn't so, even for a moment.
 tested claim if @announced is :endless(since) {

@@ -1,4 +1,4 @@
-// Finds the fewest moves that end a storm. The search may try half a million games, so it keeps
+// Finds the fewest moves that end a storm. The search may try over a million games, so it keeps
 // each set of people as the bits of a number. It's proved to agree with the rules in office.stet.
 import ./ending { can_end_in, is_ended_by, takes_just }
 import ./office { Move, Office }

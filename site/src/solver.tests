@@ -5,7 +5,7 @@ import ./office { Colleague }
 import ./story
 
 // The largest offices that are played.
-const most_people = 13
+const most_people = 14
 const most_lists = 6
 
 fn random_office(seed: Int, people: Int, list_count: Size) -> Office {
