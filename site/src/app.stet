@@ -34,9 +34,11 @@ const game_commands: List<Command<Shortcut>> = [
   Command { id: :hint, label: "Hint", keys: "h" },
 ]
 
-const editor_commands: List<Command<Shortcut>> =
-  Tool.all.map(tool => Command { id: :pick(tool), label: tool.label, keys: "{Int(tool) + 1}" })
-    + [Command { id: :undo_change, label: "Undo", keys: "z" }]
+const editor_commands: List<Command<Shortcut>> = Tool.all.map(tool => Command {
+  id: :pick(tool),
+  label: tool.label,
+  keys: "{Int(tool) + 1}",
+}) + [Command { id: :undo_change, label: "Undo", keys: "z" }]
 
 const page_commands: List<Command<Shortcut>> = [
   Command { id: :show(:inbox), label: "Inbox", keys: "i" },

@@ -138,7 +138,11 @@ pub view EditorControls(draft: Draft) {
       <button disabled={not @has_par} on.click={share.copy_link(draft)}>
         <Icon name={icons.link}/>"Copy link"
       </button>
-      <button class="primary" disabled={not @has_par} on.click={router.push(draft.office_address())}>
+      <button
+        class="primary"
+        disabled={not @has_par}
+        on.click={router.push(draft.office_address())}
+      >
         <Icon name={icons.play}/>"Play"
       </button>
     </div>
@@ -148,10 +152,12 @@ pub view EditorControls(draft: Draft) {
 fn verdict_on(finding: Finding?) -> (Text, Text) {
   match finding {
     none => ("Working out par…", "You can go on building.")
-    some(:unwired) => ("Everyone needs a list, and every list needs someone.", "The spots at fault are red.")
+    some(:unwired) =>
+      ("Everyone needs a list, and every list needs someone.", "The spots at fault are red.")
     some(:nobody_wrote) => ("Nobody has just written.", "Someone has to send the first email.")
     some(:dies_down) => ("This dies down by itself.", "Try more people who answer anything.")
-    some(:too_hard) => ("This takes more than {par.most_moves} moves.", "Try fewer people or wires.")
+    some(:too_hard) =>
+      ("This takes more than {par.most_moves} moves.", "Try fewer people or wires.")
     some(:par(moves)) => ("Par {moves}", "Play it, or dare a colleague to end it.")
   }
 }

@@ -17,6 +17,7 @@ fn enlarged_at(at: Point) -> Text { "translate({at.x} {at.y}) scale(1.2)" }
 
 pub view Honeycomb(built: Plan) {
   live drawn = built.floor()
+
   // Tab stops at just one spot, and the arrows move from there.
   var cursor: Place = 0
   live faults = built.faults()
@@ -37,12 +38,13 @@ pub view Honeycomb(built: Plan) {
 
   <svg class="honeycomb" viewBox="-88 -100 1111 788" role="group" aria-label="The office">
     for place in 0..spot_count {
+      is_at_fault = @faults.has(Place(place))
       <path
         id="spot-{place}"
         class="spot"
         class.taken={built.spots[place] != :nothing}
-        class.fault={@faults.has(place)}
-        aria-description={if @faults.has(place) { "At fault" }}
+        class.fault={is_at_fault}
+        aria-description={if is_at_fault { "At fault" }}
         d={hexagon}
         transform="translate({middle_of(place).x} {middle_of(place).y})"
         role="button"

@@ -80,3 +80,9 @@ pub fn Draft.storm(self, par: Size) -> Storm {
     par,
   }
 }
+
+// Whoever is sent a link gets the office and the subject that were built, and a reload keeps them.
+pub proof fn link_opens_what_was_built(draft: Draft) {
+  claim Query { office: draft.plan.marks(), subject: draft.subject }.destination() == :office(draft)
+  claim Query { build: draft.plan.marks(), subject: draft.subject }.destination() == :build(draft)
+}

@@ -1,6 +1,6 @@
 // All that the player can do to the office that they're building.
-import extra/undo
 import router
+import extra/undo
 import ./link { Draft, Subject }
 import ./plan { Mark, Place, Plan }
 import ./route
@@ -63,6 +63,7 @@ pub fn use_tool(place: Place) {
       :too_many_people => "An office has room for only {plan.most_people} people."
       :too_many_lists => "An office has room for only {plan.most_lists} lists."
     }
+
     return
   }
 
