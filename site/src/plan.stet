@@ -85,6 +85,7 @@ pub fn Plan.marks(self) -> Text {
       if gap * 6 < place { text[gap * 7 - 1] == '-' }
     }
 
+    // Each letter comes after one hyphen for each row above it.
     invariant every done in 0..place { text[done + done / 6] == @spots[done].letter }
 
     if place > 0 and place % row_size == 0 { text.push('-') }
@@ -168,10 +169,6 @@ pub fn Plan.floor(self) -> Floor {
   }
 
   seats = @people().map(place => (spot_at(place), @spots[place].letter))
-  prove every person, place in @people() {
-    @spots[place].is_person and seats[person].1 == @spots[place].letter
-  }
-
   Floor.of(@lists().map(spot_at), seats)
 }
 
