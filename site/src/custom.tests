@@ -148,3 +148,14 @@ test "leaving an ending for the editor shows its win" {
   tab.click("Edit a copy")
   expect tab.texts(css(".waiting")) == ["11"]
 }
+
+test "a custom save that can't be read is set aside, and costs no numbered result" {
+  tab = open_storm(1)
+  tab.store(:local, key, `{"best":[[1,3]]}`)
+  tab.store(:local, custom_key, "mug")
+  visit(tab, mug)
+  expect shown_best(tab) is none and tab.texts(css(".waiting")) == ["11"]
+  press(tab, "Write to kitchen")
+  expect shown_best(tab) == "1" and tab.stored(:local, "{custom_key}.unread") == "mug"
+  expect tab.stored(:local, key) == `{"best":[[1,3]]}`
+}
