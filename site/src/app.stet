@@ -101,7 +101,7 @@ view EditorScreen(draft: Draft) {
         <b>"Build a storm"</b>
         <span>"Choose a tool, then press a spot. People are on the lists next to them."</span>
       </p>
-      <div class="floor"><Honeycomb built={draft.plan}/></div>
+      <div class="floor"><Honeycomb built={draft.plan} names={draft.names}/></div>
       <Tools/>
       <EditorControls draft={draft}/>
     </section>

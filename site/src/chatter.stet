@@ -1,5 +1,5 @@
 // What people say. It's only for show, and nobody's decision depends on it.
-import ./storm { Storm }
+import ./storm { Storm, usual_name }
 
 const replies: List<Text> = [
   "Please remove me from this list.",
@@ -56,7 +56,7 @@ const pleas: List<Text> = [
 
 // No two people say the same thing in one round.
 pub fn reply(storm: Storm, round: Size, person: Size) -> Text {
-  lines = if storm.name_of(person) == "Gary" { from_gary } else { replies }
+  lines = if usual_name(storm.floor, person) == "Gary" { from_gary } else { replies }
   first_line = if storm.id is :numbered(number) { (number - 1) * 5 } else { 0 }
   lines[(first_line + round * 12 + person) % lines.size]
 }

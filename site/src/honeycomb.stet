@@ -5,6 +5,7 @@ import ./layout { Point }
 import ./office { Colleague }
 import ./person { Person }
 import ./plan { Place, Plan, row_size, spot_count }
+import ./roster { Roster }
 import ./storm { list_names }
 import ./workshop
 
@@ -15,7 +16,7 @@ fn middle_of(place: Place) -> Point { layout.point_of(plan.spot_at(place)) }
 // The wires have no scissors to make room for, so people and lists are drawn larger than in a game.
 fn enlarged_at(at: Point) -> Text { "translate({at.x} {at.y}) scale(1.2)" }
 
-pub view Honeycomb(built: Plan) {
+pub view Honeycomb(built: Plan, names: Roster) {
   live drawn = built.floor()
 
   // Tab stops at just one spot, and the arrows move from there.
@@ -49,7 +50,7 @@ pub view Honeycomb(built: Plan) {
         transform="translate({middle_of(place).x} {middle_of(place).y})"
         role="button"
         tabindex={if place == @cursor { 0 } else { -1 }}
-        aria-label="Row {place / row_size + 1}, spot {place % row_size + 1}: {contents(@drawn, place)}"
+        aria-label="Row {place / row_size + 1}, spot {place % row_size + 1}: {contents(@drawn, names, place)}"
         on.focus={@cursor = place}
         on.click={workshop.use_tool(place)}
         on.keydown={hear_key(event, place)}
@@ -68,7 +69,7 @@ pub view Honeycomb(built: Plan) {
       for number, colleague in @drawn.opening.colleagues key number {
         <g transform={enlarged_at(@desks[number])}>
           <Person
-            name={storm.name_on(@drawn, number)}
+            name={storm.name_on(@drawn, names, number)}
             colleague={Colleague { ..colleague, unread: 0, is_resting: colleague.is_provoked() }}
             at={Point { x: 0.0, y: 0.0 }}
           />
@@ -90,7 +91,7 @@ fn reached_by(key: Str, from: Place) -> Place? {
   }
 }
 
-fn contents(drawn: Floor, place: Place) -> Text {
+fn contents(drawn: Floor, names: Roster, place: Place) -> Text {
   spot = plan.spot_at(place)
   if drawn.hubs.find(spot) is some(list) {
     return "the {list_names[list]} list, with {drawn.opening.members(list).size.with_noun("person", "people")}"
@@ -102,5 +103,5 @@ fn contents(drawn: Floor, place: Place) -> Text {
   lists = colleague.lists.map(list => list_names[list])
   where_on = if lists.is_empty() { "no list" } else { lists.join(" and ") }
   written = if colleague.is_provoked() { ", has just written" } else { "" }
-  "{storm.name_on(drawn, number)}, answers {habit}, on {where_on}{written}"
+  "{storm.name_on(drawn, names, number)}, answers {habit}, on {where_on}{written}"
 }

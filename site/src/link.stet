@@ -1,5 +1,6 @@
 // What the page's address asks for.
 import ./plan { Plan, spells }
+import ./roster { Roster }
 import ./storm { Storm }
 
 pub const longest_subject = 60
@@ -7,7 +8,8 @@ pub const longest_subject = 60
 pub type Subject = Text where it.char_count() <= longest_subject
 
 // All that a link carries.
-pub data Draft { plan: Plan, subject: Subject = "" }
+pub data Draft { plan: Plan, subject: Subject = "", names: Roster = Roster.empty() }
+  where names.size() <= plan.people().size
 
 // The number is none if the address doesn't give one.
 pub type Destination = numbered(Int?) | office(Draft) | build(Draft) | damaged
@@ -17,6 +19,7 @@ pub data Query {
   office: Text? = none,
   build: Text? = none,
   subject: Text? = none,
+  names: Text? = none,
   storm: Text? = none,
 }
 
@@ -46,7 +49,12 @@ pub fn Query.destination(self) -> Destination {
 }
 
 fn Query.draft(self, marks: Str) -> Draft? {
-  Draft { plan: try Plan.read(marks), subject: try Subject.of(@subject else "") }
+  built = try Plan.read(marks)
+  Draft {
+    plan: built,
+    subject: try Subject.of(@subject else ""),
+    names: try Roster.read(@names else "", built.people().size),
+  }
 }
 
 pub fn Draft.copy_of(storm: Storm) -> Draft {
@@ -55,17 +63,18 @@ pub fn Draft.copy_of(storm: Storm) -> Draft {
     :custom(built) => built
   }
 
-  Draft { plan: copied, subject: storm.subject }
+  Draft { plan: copied, subject: storm.subject, names: storm.names }
 }
 
-pub fn Draft.build_address(self) -> Href {
-  marks = @plan.marks()
-  if @subject.is_empty() { "?build={marks}" } else { "?build={marks}&subject={@subject}" }
-}
+pub fn Draft.build_address(self) -> Href { @with_words("?build={@plan.marks()}") }
 
-pub fn Draft.office_address(self) -> Href {
-  marks = @plan.marks()
-  if @subject.is_empty() { "?office={marks}" } else { "?office={marks}&subject={@subject}" }
+pub fn Draft.office_address(self) -> Href { @with_words("?office={@plan.marks()}") }
+
+fn Draft.with_words(self, start: Href) -> Href {
+  var address = start
+  if not @subject.is_empty() { address = "{address}&subject={@subject}" }
+  if @names.size() > 0 { address = "{address}&names={@names.spelling()}" }
+  address
 }
 
 pub fn Draft.storm(self, par: Size) -> Storm {
@@ -77,6 +86,7 @@ pub fn Draft.storm(self, par: Size) -> Storm {
     body: "This one isn't my fault. Somebody built it on purpose.",
     advice: "Somebody built this office, and dares you to end its storm in {par.with_noun("move", "moves")}.",
     floor: @plan.floor(),
+    names: @names,
     par,
   }
 }

@@ -2,6 +2,7 @@ import test_tabs { css }
 import ./helpers { open_link, press }
 
 test "a damaged link says so, shows no office, and offers the Inbox" with test_tabs {
+  set_time_limit(2m)
   query = each(
     "office=xAoxxx-omoxxx-xooxxx-xxxxxx-xxxxx",
     "office=xAoxxx-omoxxx-xooxxx-xxxxxx-xxxxxz",
@@ -12,6 +13,10 @@ test "a damaged link says so, shows no office, and offers the Inbox" with test_t
     "build=oooooo-oooooo-oooxxx-xxxxxx-xxxxxx",
     "build=",
     "build=mug&storm=2",
+    "office=xAoxxx-omoxxx-xooxxx-xxxxxx-xxxxxx&names=Alexandra",
+    "office=xAoxxx-omoxxx-xooxxx-xxxxxx-xxxxxx&names=A-B-C-D-E-F-G",
+    "build=xAoxxx-omoxxx-xooxxx-xxxxxx-xxxxxx&names=-Alexandra",
+    "build=xxxxxx-xxxxxx-xxxxxx-xxxxxx-xxxxxx&names=Jo",
     "build=xAoxxx-omoxxx-xooxxx-xxxxxx-xxxxxx&subject={"e".repeat(61)}",
   )
   tab = open_link(query)

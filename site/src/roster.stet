@@ -38,6 +38,8 @@ pub fn Roster.of(names: [Name]) -> Roster {
   Roster { names: names[..=last] }
 }
 
+pub fn Roster.size(self) -> Size { @names.size }
+
 pub fn Roster.name_of(self, person: Size) -> Name { @names.get(person) else Name.blank() }
 
 pub fn Roster.spelling(self) -> Text { @names.map(name => name.spelling).join("-") }

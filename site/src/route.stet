@@ -9,6 +9,7 @@ pub live destination = Query {
   office: router.query("office"),
   build: router.query("build"),
   subject: router.query("subject"),
+  names: router.query("names"),
   storm: router.query("storm"),
 }.destination()
 

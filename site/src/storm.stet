@@ -2,8 +2,9 @@
 import ./floor { Floor }
 import ./office { Move }
 import ./plan { Plan }
+import ./roster { Roster }
 
-// A storm that a player has built is known by its plan, whatever its subject.
+// A storm that a player has built is known by its plan, whatever its subject and names.
 pub type StormId = numbered(Int) | custom(Plan)
 
 pub data Storm {
@@ -13,6 +14,7 @@ pub data Storm {
   body: Text,
   advice: Text,
   floor: Floor,
+  names: Roster = Roster.empty(),
   // The fewest moves that end it.
   par: Size,
 }
@@ -30,8 +32,9 @@ const picky_names: List<Text> = [
   "Ivan",
 ]
 
+// A name that a player has made up is numbered by its letters.
 pub fn staff_number(name: Str) -> Size {
-  (eager_names + picky_names).find(name) else panic("nobody has that name")
+  (eager_names + picky_names).find(name) else name.bytes.sum(byte => Int(byte))
 }
 
 pub fn Storm.title(self) -> Text {
@@ -41,9 +44,14 @@ pub fn Storm.title(self) -> Text {
   }
 }
 
-pub fn Storm.name_of(self, person: Size) -> Text { name_on(@floor, person) }
+pub fn Storm.name_of(self, person: Size) -> Text { name_on(@floor, @names, person) }
 
-pub fn name_on(floor: Floor, person: Size) -> Text {
+pub fn name_on(floor: Floor, names: Roster, person: Size) -> Text {
+  given = names.name_of(person)
+  if given.is_blank() { usual_name(floor, person) } else { given.text() }
+}
+
+pub fn usual_name(floor: Floor, person: Size) -> Text {
   colleagues = floor.opening.colleagues
   habit = colleagues[person].habit
   rank = colleagues[..person].count(other => other.habit == habit)
