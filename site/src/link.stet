@@ -1,6 +1,6 @@
 // What the page's address asks for.
-import ./plan { Plan, spells }
-import ./roster { Roster }
+import ./plan { Place, Plan, spells }
+import ./roster { Name, Roster }
 import ./storm { Storm }
 
 pub const longest_subject = 60
@@ -64,6 +64,27 @@ pub fn Draft.copy_of(storm: Storm) -> Draft {
   }
 
   Draft { plan: copied, subject: storm.subject, names: storm.names }
+}
+
+// This is blank where there's nobody.
+pub fn Draft.name_at(self, place: Place) -> Name {
+  @names.name_of(@plan.people().find(place) else return Name.blank())
+}
+
+// Whoever is still on their spot keeps their name, though their number may change.
+pub fn Draft.with_plan(self, changed: Plan) -> Draft {
+  @staffed(changed, place => @name_at(place))
+}
+
+// Someone who's brought back has their name again, and names that were typed since then stay.
+pub fn Draft.undone_to(self, earlier: Draft) -> Draft {
+  @staffed(earlier.plan, place => {
+    if @plan.spots[place].is_person { @name_at(place) } else { earlier.name_at(place) }
+  })
+}
+
+fn Draft.staffed(self, built: Plan, name_for: fn(Place) -> Name) -> Draft {
+  Draft { plan: built, subject: @subject, names: Roster.of(built.people().map(name_for)) }
 }
 
 pub fn Draft.build_address(self) -> Href { @with_words("?build={@plan.marks()}") }

@@ -1,6 +1,6 @@
 // The names of a built office's people, on the page.
 import test_tabs { BrowserTab, css, wait }
-import ./helpers { names, open_link, press, report, shown_best, spot }
+import ./helpers { names, open_link, press, put, report, shown_best, spot }
 
 with test_tabs
 
@@ -57,4 +57,20 @@ test "names don't change what people say, and don't follow the player to a numbe
 
   for label in ["Inbox", css("a[href='?storm=1']")] { press(tab, label) }
   expect cast(tab) == "Gary Ana Ben Mei Omar Ines"
+}
+
+test "names stay with their people as others come and go, and Undo brings back an erased one" {
+  tab = open_link("office={yogurt}&names=-Jo--Priya")
+  press(tab, "Edit a copy")
+  put(tab, "Erase", [(1, 1)])
+  expect cast(tab) == "Jo Ana Priya Raj Ben Deb Mei Omar"
+  expect tab.address().ends_with("&names=Jo--Priya")
+  tab.click("Undo")
+  expect tab.address() == "/?build={yogurt}&names=-Jo--Priya"
+
+  put(tab, each("Erase", "List"), [(1, 3)])
+  put(tab, "Answers anything", [(1, 3)])
+  expect cast(tab) == "Ana Gary Ben Priya Raj Mei Deb Omar Ines"
+  for _ in 0..2 { tab.click("Undo") }
+  expect cast(tab) == "Ana Jo Ben Priya Raj Mei Deb Omar Ines" and tab.is_disabled("Undo")
 }

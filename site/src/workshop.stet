@@ -2,7 +2,7 @@
 import router
 import extra/undo
 import ./link { Draft, Subject }
-import ./plan { Mark, Place, Plan }
+import ./plan { Mark, Place }
 import ./route
 
 pub table Tool | label: Str {
@@ -18,7 +18,7 @@ pub var tool = Tool.list
 // Why the last change was turned down.
 pub var refusal: Text? = none
 
-var history = undo.History<Plan>.new(max_steps: Size.largest())
+var history = undo.History<Draft>.new(max_steps: Size.largest())
 
 pub live can_undo = @history.can_undo()
 
@@ -67,13 +67,14 @@ pub fn use_tool(place: Place) {
     return
   }
 
-  if changed != before.plan { @history.record(before.plan) }
-  keep(Draft { ..before, plan: changed })
+  if changed != before.plan { @history.record(before) }
+  keep(before.with_plan(changed))
 }
 
 pub fn undo_change() {
-  var earlier = copy @draft else return
-  if @history.undo(edit earlier.plan) { keep(earlier) }
+  now = @draft else return
+  var earlier = copy now
+  if @history.undo(edit earlier) { keep(now.undone_to(earlier)) }
 }
 
 // A full subject takes no more, and one that's pasted is cut to fit.
