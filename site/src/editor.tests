@@ -199,6 +199,15 @@ test "the subject stops at sixty characters, however many bytes each is" {
   expect tab.value("Subject") == letter.repeat(60) and tab.is_visible("60 of 60 characters")
 }
 
+test "a full subject takes no more at its start, but a paste that replaces it is cut to fit" {
+  tab = open_link("{empty[2..]}&subject={"e".repeat(60)}")
+  for key in ["home", "x"] { tab.press_in("Subject", key) }
+  expect tab.value("Subject") == "e".repeat(60)
+  tab.press("ctrl+a")
+  tab.paste("Subject", "o".repeat(70))
+  expect tab.value("Subject") == "o".repeat(60)
+}
+
 test "a copy is of the storm as it began, and has room for one more person" {
   set_time_limit(2m)
   tab = open_storm(12)

@@ -1,7 +1,7 @@
 // All that the player can do to the office that they're building.
 import router
 import extra/undo
-import ./link { Draft, Subject }
+import ./link { Draft }
 import ./plan { Mark, Place }
 import ./route
 
@@ -77,17 +77,16 @@ pub fn undo_change() {
   if @history.undo(edit earlier) { keep(now.undone_to(earlier)) }
 }
 
-// A full subject takes no more, and one that's pasted is cut to fit.
+// A field that's full takes no more, and what's pasted is cut to fit.
+fn cut_to_fit(typed: Str, before: Str, longest: Size) -> Text {
+  is_added_to = typed.size > before.size
+    and before.common_prefix(typed).size + before.common_suffix(typed).size >= before.size
+  if is_added_to and before.char_count() == longest { before } else { typed.first_chars(longest) }
+}
+
 pub fn set_subject(typed: Str) {
   before = @draft else return
-  if Subject.of(typed) is none and before.subject.char_count() == link.longest_subject { return }
-  var subject = ""
-  for char in typed.chars {
-    if subject.char_count() == link.longest_subject { break }
-    subject.push_char(char)
-  }
-
-  keep(Draft { ..before, subject })
+  keep(Draft { ..before, subject: cut_to_fit(typed, before.subject, link.longest_subject) })
 }
 
 fn keep(changed: Draft) {
