@@ -105,7 +105,7 @@ view EditorScreen(draft: Draft) {
       <Tools/>
       <EditorControls draft={draft}/>
     </section>
-    <Compose subject={draft.subject}/>
+    <Compose draft={draft}/>
   </main>
 }
 

@@ -12,6 +12,10 @@ aside { background: white; border: 2px solid var(--ink); border-radius: 1rem; ov
 header { display: grid; gap: 0.25rem; padding: 0.9rem 1rem 0.75rem; border-bottom: 1px solid var(--rule) }
 h2 { margin: 0 0 0.3rem; font-size: 1.25rem; line-height: 1.2 }
 input { width: 100%; min-width: 0 }
+.names { display: grid; grid-template-columns: repeat(auto-fill, minmax(7.5rem, 1fr)); gap: 0.4rem 0.6rem; padding: 0.75rem 1rem; border-bottom: 1px solid var(--rule) }
+.names label { gap: 0.1rem }
+h3 { grid-column: 1 / -1; margin: 0; font-size: 1rem }
+h3 small { font: 400 0.8rem var(--font-sans); color: var(--muted-foreground) }
 ol { display: grid; gap: 0.3rem; margin: 0.9rem 1rem; padding-left: 1.3rem; font-size: 0.9rem; line-height: 1.35 }
 p { margin: 0.9rem 1rem; font-size: 0.85rem; line-height: 1.35; color: var(--muted-foreground) }
 

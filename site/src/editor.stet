@@ -1,8 +1,10 @@
 // The editor's tools, and the email that will start the storm.
 import icons { Icon }
-import ./link
+import ./link { Draft }
 import ./par
-import ./plan
+import ./plan { Place, row_size }
+import ./roster { Name }
+import ./storm
 import ./workshop { Tool }
 
 pub view Tools() {
@@ -24,7 +26,7 @@ pub view Tools() {
   </div>
 }
 
-pub view Compose(subject: Str) {
+pub view Compose(draft: Draft) {
   <aside aria-label="The first email">
     <header>
       <h2>"New message"</h2>
@@ -34,11 +36,12 @@ pub view Compose(subject: Str) {
         id="subject"
         placeholder="(no subject)"
         autocomplete="off"
-        value={subject}
+        value={draft.subject}
         on.input={workshop.set_subject(value)}
       />
-      <small>"{subject.char_count()} of {link.longest_subject} characters"</small>
+      <small>"{draft.subject.char_count()} of {link.longest_subject} characters"</small>
     </header>
+    if not draft.plan.people().is_empty() { <Names draft={draft}/> }
     <ol>
       <li><b>"Put down lists,"</b>" up to {plan.most_lists}."</li>
       <li><b>"Seat people next to them,"</b>" up to {plan.most_people}."</li>
@@ -52,4 +55,40 @@ pub view Compose(subject: Str) {
       "By keyboard, 1 to 5 choose a tool, the arrows move between spots, and Enter presses one."
     </p>
   </aside>
+}
+
+view Names(draft: Draft) {
+  live drawn = draft.plan.floor()
+
+  <div class="names" role="group" aria-label="Names">
+    <h3>"Names " <small>"up to {roster.longest_name} characters each"</small></h3>
+    for person, place in draft.plan.people() key place {
+      <NameField
+        place={place}
+        name={draft.names.name_of(person)}
+        goes_by={storm.name_on(@drawn, draft.names, person)}
+      />
+    }
+  </div>
+}
+
+// It's labeled by its spot, since the usual name would be a second one for the same person.
+view NameField(place: Place, name: Name, goes_by: Str) {
+  // The spaces at the ends of this stay until the field is left, or the name changes another way.
+  var typed = ""
+
+  live spot = "{place / row_size + 1}, spot {place % row_size + 1}"
+
+  <label>
+    <small>"Row {@spot}"</small>
+    <input
+      aria-label="Name in row {@spot}"
+      placeholder={goes_by}
+      autocomplete="off"
+      spellcheck="false"
+      value={if Name.of(@typed) == name { @typed } else { name.text() }}
+      on.input={@typed = workshop.set_name(place, value)}
+      on.blur={@typed = ""}
+    />
+  </label>
 }

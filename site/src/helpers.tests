@@ -32,6 +32,9 @@ pub fn open_link(query: Str) -> BrowserTab {
 // One of the editor's spots. Rows and spots count from 1, as a link lists them.
 pub fn spot(row: Int, across: Int) -> Text { css("[aria-label^='Row {row}, spot {across}:']") }
 
+// The field for the name of whoever is on that spot.
+pub fn name_field(row: Int, across: Int) -> Text { "Name in row {row}, spot {across}" }
+
 // Chooses one of the editor's tools, presses each of these spots, and waits for the par.
 pub fn put(tab: BrowserTab, tool: Str, spots: [(Int, Int)]) {
   tab.click(tool)

@@ -71,6 +71,10 @@ pub fn Draft.name_at(self, place: Place) -> Name {
   @names.name_of(@plan.people().find(place) else return Name.blank())
 }
 
+pub fn Draft.with_name(self, place: Place, name: Name) -> Draft {
+  @staffed(@plan, other => if other == place { name } else { @name_at(other) })
+}
+
 // Whoever is still on their spot keeps their name, though their number may change.
 pub fn Draft.with_plan(self, changed: Plan) -> Draft {
   @staffed(changed, place => @name_at(place))

@@ -1,6 +1,6 @@
 // The names of a built office's people, on the page.
 import test_tabs { BrowserTab, css, wait }
-import ./helpers { names, open_link, press, put, report, shown_best, spot }
+import ./helpers { name_field, names, open_link, press, put, report, shown_best, spot }
 
 with test_tabs
 
@@ -73,4 +73,71 @@ test "names stay with their people as others come and go, and Undo brings back a
   expect cast(tab) == "Ana Gary Ben Priya Raj Mei Deb Omar Ines"
   for _ in 0..2 { tab.click("Undo") }
   expect cast(tab) == "Ana Jo Ben Priya Raj Mei Deb Omar Ines" and tab.is_disabled("Undo")
+}
+
+test "names that are typed are in the link and survive a reload, but aren't steps for Undo" {
+  tab = open_link("build={yogurt}")
+  expect tab.count(css(".names input")) == 9
+  expect tab.attribute(name_field(1, 3), "placeholder") == "Gary"
+  tab.type(name_field(1, 3), "Jo")
+  tab.type(name_field(2, 1), " Priya ")
+  expect cast(tab) == "Ana Jo Ben Priya Raj Mei Deb Omar Ines"
+  expect report(tab)[0] == "Par 2" and tab.is_disabled("Undo")
+  press(tab, "Copy link")
+  expect (tab.copied() else "").ends_with("/?office={yogurt}&names=-Jo--Priya")
+  if each(true, false) { tab.reload() }
+  expect cast(tab) == "Ana Jo Ben Priya Raj Mei Deb Omar Ines"
+  expect tab.value(name_field(2, 1)) == "Priya" and tab.value(name_field(1, 1)) == ""
+}
+
+test "a name stays through a change of habit, and clearing it brings back the usual one" {
+  tab = open_link("build={yogurt}&names=-Jo--Priya")
+  put(tab, "Answers exactly one", [(2, 1)])
+  expect cast(tab) == "Ana Jo Ben Priya Pam Omar Raj Ines Kofi" and report(tab)[0] == "Par 1"
+  tab.type(name_field(2, 1), "")
+  expect names(tab)[3] == "Mei" and tab.address().ends_with("&names=-Jo")
+  tab.type(name_field(1, 3), each("", "  "))
+  expect tab.address() == "/?build=omamox-Oaoaxx-xxmxxx-xooxxx-xxxxxx"
+}
+
+test "Undo keeps the names that were typed after the change that it takes back" {
+  tab = open_link("build={cake}&names=Al-Bo-Cy")
+  put(tab, "Answers exactly one", [(1, 2)])
+  tab.type(name_field(1, 2), "Alma")
+  put(tab, "Erase", [(1, 2)])
+  tab.type(name_field(1, 3), "Bea")
+  tab.type(name_field(2, 1), "")
+  for _ in 0..2 { tab.click("Undo") }
+  expect tab.address() == "/?build={cake}&names=Alma-Bea"
+  expect tab.value(name_field(1, 2)) == "Alma"
+}
+
+test "a name that's pasted is cut to eight characters, even over a full one" {
+  set_time_limit(2m)
+  (pasted, kept) = each(
+    ("Alexandra", "Alexandr"),
+    ("  Alexandra ", "Alexandr"),
+    ("Mary Jo Smith", "Mary Jo"),
+    ("🦓".repeat(9), "🦓".repeat(8)),
+  )
+  tab = open_link("build={cake}&names=Mohammed")
+  for field in [name_field(1, 2), name_field(1, 3)] {
+    tab.press_in(field, "ctrl+a")
+    tab.paste(field, pasted)
+    tab.focus("Subject")
+    expect tab.value(field) == kept
+  }
+
+  expect names(tab)[..2] == [kept, kept]
+}
+
+test "a name can be typed with spaces inside it, and a full one takes no more" {
+  tab = open_link("build={cake}")
+  field = name_field(1, 3)
+
+  // Outside a field, Z, I and 5 would be shortcuts.
+  tab.type(field, " zi 5  ?xyz")
+  expect tab.value(field) == "zi 5  ?x" and tab.attribute("List", "aria-pressed") == "true"
+  for key in ["home", "q"] { tab.press(key) }
+  expect tab.value(field) == "zi 5  ?x" and tab.address().ends_with("&names=-zi%205%20%20%3Fx")
 }

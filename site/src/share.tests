@@ -1,6 +1,6 @@
 import test_tabs { BrowserTab, css, open_tab, wait }
 import url
-import ./helpers { names, open_link, open_storm, press, report, spot }
+import ./helpers { name_field, names, open_link, open_storm, press, report, spot }
 
 with test_tabs
 
@@ -42,6 +42,22 @@ test "a copied link gives a colleague the same office and subject" {
   expect friend.texts(css(".advice b")) == ["Custom storm"] and names(friend) == names(tab)
   press(friend, "Edit a copy")
   expect friend.value("Subject") == subject and friend.address().starts_with("/?build={marks}&")
+}
+
+test "a copied link gives a colleague the same names, whatever is in them" {
+  set_time_limit(2m)
+  typed: List<Text> = ["Mary-Ann", "-", "a&b=c#d?", "%2D+%25", "<b>é\"\\", "🦓".repeat(8)]
+  tab = open_link("build={marks}&subject=A%26names%3DB")
+  for at, (row, across) in [(1, 2), (1, 3), (2, 1), (2, 3), (3, 2), (3, 3)] {
+    tab.type(name_field(row, across), typed[at])
+  }
+
+  if each(true, false) { press(tab, "Play") }
+  press(tab, "Copy link")
+  expect local_part(tab.copied()).contains("&subject=A%26names%3DB&names=Mary%E2%80%91Ann-")
+  friend = open_tab(local_part(tab.copied()), browser: "friend")
+  wait(1s)
+  expect names(tab) == typed and names(friend) == typed
 }
 
 test "a numbered storm offers a copy to edit, but no link to copy" {

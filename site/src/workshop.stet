@@ -1,8 +1,10 @@
 // All that the player can do to the office that they're building.
 import router
+import unicode
 import extra/undo
 import ./link { Draft }
 import ./plan { Mark, Place }
+import ./roster { Name }
 import ./route
 
 pub table Tool | label: Str {
@@ -87,6 +89,15 @@ fn cut_to_fit(typed: Str, before: Str, longest: Size) -> Text {
 pub fn set_subject(typed: Str) {
   before = @draft else return
   keep(Draft { ..before, subject: cut_to_fit(typed, before.subject, link.longest_subject) })
+}
+
+// Returns what the field should hold. That keeps a space at the end, since a word may follow it.
+pub fn set_name(place: Place, typed: Str) -> Text {
+  before = @draft else return typed
+  trimmed = unicode.trim(typed)
+  kept = cut_to_fit(trimmed, before.name_at(place).text(), roster.longest_name)
+  keep(before.with_name(place, Name.of(kept) else panic("a name was cut too long")))
+  if kept == trimmed { typed } else { kept }
 }
 
 fn keep(changed: Draft) {
