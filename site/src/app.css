@@ -38,6 +38,11 @@ main.notice { display: flex; flex-direction: column; align-items: center; justif
   .building .floor { flex: none }
 }
 
+/* A long name can take the headline in the bar onto a second line. */
+@media (max-width: 479px) {
+  .named { --second-line: 1.5rem }
+}
+
 /* On a phone that's on its side, the controls go beside the office. */
 @media (max-height: 499px) and (min-width: 600px) {
   .app { height: auto }

@@ -84,7 +84,7 @@ view Page() {
 
 view GameScreen() {
   <main>
-    <section class="stage" aria-label="Game">
+    <section class="stage" class.named={session.storm.names.size() > 0} aria-label="Game">
       <p class="advice"><b>{session.storm.title()}</b><span>{session.storm.advice}</span></p>
       <div class="floor"><Board key={session.storm.id}/><SilenceStamp/></div>
       <Legend/>

@@ -3,7 +3,7 @@
 .controls { position: sticky; bottom: 0; display: flex; align-items: center; gap: 0.5rem 1rem; height: 6rem; padding: 0 1rem; background: white; border-top: 2px solid var(--ink); outline: none }
 
 .news { position: relative; flex: 1 }
-.report { line-height: 1.3 }
+.report { line-height: 1.3; overflow-wrap: anywhere }
 .report strong { font: 700 1.3rem / 1.3 var(--font-heading) }
 .report p { margin: 0.15rem 0 0; font-size: 0.9rem; color: var(--muted-foreground) }
 .won { color: var(--quiet) }
@@ -17,7 +17,7 @@
 .buttons > * { min-height: 2.6rem; white-space: nowrap }
 
 @media (max-width: 1199px) {
-  .controls { flex-direction: column; align-items: stretch; gap: 0; height: 8.75rem; padding: 0.6rem }
+  .controls { flex-direction: column; align-items: stretch; gap: 0; height: calc(8.75rem + var(--second-line, 0px)); padding: 0.6rem }
   .report strong { font-size: 1.15rem }
   .buttons > * { flex: auto; padding-inline: 0.4rem }
 }

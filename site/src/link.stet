@@ -76,9 +76,7 @@ pub fn Draft.with_name(self, place: Place, name: Name) -> Draft {
 }
 
 // Whoever is still on their spot keeps their name, though their number may change.
-pub fn Draft.with_plan(self, changed: Plan) -> Draft {
-  @staffed(changed, place => @name_at(place))
-}
+pub fn Draft.with_plan(self, changed: Plan) -> Draft { @staffed(changed, place => @name_at(place)) }
 
 // Someone who's brought back has their name again, and names that were typed since then stay.
 pub fn Draft.undone_to(self, earlier: Draft) -> Draft {

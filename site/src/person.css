@@ -16,7 +16,7 @@ text { text-anchor: middle; dominant-baseline: central; font-weight: 700; fill: 
 
 .tag { fill: white; stroke: var(--habit); stroke-width: 2 }
 .habit-tab { fill: var(--habit) }
-.name { font-size: 17px }
+.name { font-size: 17px; white-space: pre }
 .habit { font-size: 17px; fill: white }
 .snore { font-size: 24px; font-style: italic; stroke: white; stroke-width: 5; paint-order: stroke }
 

@@ -1,5 +1,6 @@
 // Draws one colleague. The frame and the name tag show their habit, and the face shows their mood.
 import math { pi }
+import unicode
 import ./layout { Point }
 import ./office { Colleague }
 import ./storm
@@ -67,7 +68,7 @@ pub view Person(name: Str, colleague: Colleague, at: Point) {
 
 // A name always gets the same looks.
 view Face(name: Str, mood: Mood, has_glasses: Bool) {
-  live looks = storm.staff_number(name)
+  live looks = storm.staff_number(name) else name.bytes.sum(byte => Int(byte))
 
   <g class="face">
     <circle r="27" fill={skin_tones[@looks % skin_tones.size]}/>
@@ -84,12 +85,40 @@ view Face(name: Str, mood: Mood, has_glasses: Bool) {
   </g>
 }
 
+// A tag grows with its name, until it would reach the scissors beside it.
+const usual_name_room = 52
+const most_name_room = 82
+
+// Roughly how wide a letter is on a tag.
+fn width_of(letter: Char) -> Int {
+  match letter {
+    ' ' | '\'' | '.' | ',' | '!' | 'I' | 'i' | 'j' | 'l' => 5
+    '-' | 'f' | 'r' | 't' => 7
+    'M' | 'W' | 'm' | 'w' => 15
+    _ if unicode.is_upper(letter) => 12
+    else => 10 * unicode.char_width(letter)
+  }
+}
+
 view NameTag(name: Str, habit: Str) {
+  // The usual names all fit. Any other is drawn at just this width, so it fits in every font.
+  live width = name.char_list().sum(width_of).clamp(5, most_name_room)
+  live growth = max(@width - usual_name_room, 0) / 2
+
   <g transform="translate(0 48)">
-    <rect class="tag" x="-52" y="-13" width="104" height="26" rx="13"/>
-    <path class="habit-tab" d="M10-13H39a13 13 0 0 1 0 26H10z"/>
-    <text class="name" x="-19">{name}</text>
-    <text class="habit" x="30">{habit}</text>
+    <rect class="tag" x={-52 - @growth} y="-13" width={104 + 2 * @growth} height="26" rx="13"/>
+    <text
+      class="name"
+      x="-19"
+      textLength={if storm.staff_number(name) is none { @width }}
+      lengthAdjust="spacingAndGlyphs"
+    >
+      {name}
+    </text>
+    <g transform="translate({@growth} 0)">
+      <path class="habit-tab" d="M10-13H39a13 13 0 0 1 0 26H10z"/>
+      <text class="habit" x="30">{habit}</text>
+    </g>
   </g>
 }
 

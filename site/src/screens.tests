@@ -121,10 +121,13 @@ fn is_on_screen(box: BoundingBox, height: Int) -> Bool {
 
 fn bar_of(tab: BrowserTab) -> BoundingBox { tab.bounding_box(css(".controls")) }
 
+const fullest_marks = "xaOaax-amomox-maAmox-omamax-xoxxxx"
+
 test "each move can be seen together with its forecast, however short the screen" {
   set_time_limit(3m)
   (width, height) = each(short_screens)
-  tab = open_on_touch_screen(12, width, height)
+  query = each("storm=12", "office={fullest_marks}&names=Mohammed")
+  tab = visit_on_touch_screen(query, width, height)
   expect is_on_screen(bar_of(tab), height)
 
   // The keyboard visits every move, and the browser scrolls to each.
@@ -282,4 +285,63 @@ test "each spot can be seen together with what the editor says, however short th
     (focused, bar) = (tab.bounding_box(css(".spot:focus")), bar_of(tab))
     expect is_on_screen(focused, height) and is_on_screen(bar, height) and not focused.overlaps(bar)
   }
+}
+
+const awkward_names = [
+  "Mohammed", "Zoë", "<b>Al", "WWWWWWWW", "@@@@@@@@", "I", "🦓🦓🦓🦓🦓🦓🦓🦓", "iiiiiiii",
+  "ЖЖЖЖЖЖЖЖ", "שרה", "﷽﷽﷽﷽﷽﷽﷽﷽", "A      B", "W", "Trish",
+]
+
+test "each name shows whole on its tag, which covers no other tag, list or scissors" {
+  set_time_limit(3m)
+  (marks, headcount) = each(("xAoxxx-omoxxx-xooxxx-xxxxxx-xxxxxx", 6), (fullest_marks, 14))
+  given = awkward_names[..headcount]
+  query = "{each("office", "build")}={marks}&names={given.join("-").percent_encode()}"
+  tab = visit_on_touch_screen(query, 320, 568)
+  expect tab.count(css(".name")) == headcount
+  var faults = List<Text>()
+  for (width, height) in [(320, 568), (844, 390), (1280, 800)] {
+    tab.resize(width, height)
+    (tags, tabs) = (tab.bounding_boxes(css(".tag")), tab.bounding_boxes(css(".habit-tab")))
+    others = tags + tab.bounding_boxes(css(".hub text, .scissors svg, .unread"))
+    for person, name in tab.bounding_boxes(css(".name")) {
+      tag = tags[person]
+      for (is_wrong, fault) in [
+        (name.x < tag.x or name.x + name.width > tabs[person].x, "spills"),
+        (not is_within(tag, tab.bounding_box(css(".floor"))), "is cut off"),
+        (others.count(it => it.overlaps(tag)) > 1, "covers something"),
+      ] {
+        if is_wrong {
+          faults.push("{given[person]} {fault} at {width} by {height}")
+        }
+      }
+    }
+
+    for part in ["html", "aside"] { expect not tab.overflows_horizontally(css(part)) }
+  }
+
+  expect faults == []
+}
+
+test "a hint or a forecast that has a wide name fits the bar, at any size" {
+  set_time_limit(3m)
+  name = each("Mohammed", "W".repeat(8), "🦓".repeat(8))
+  query = "office=omamox-Aaoaxx-xxmxxx-xooxxx-xxxxxx&names=---{name.percent_encode()}"
+  tab = visit_on_touch_screen(query, 390, 740)
+  for label in each(["Remove {name} from kitchen"], ["Write to sales", "Write to sales", "Hint"]) {
+    tap(tab, label)
+  }
+
+  expect report(tab)[0].starts_with("Remove {name} from kitchen")
+  var faults = List<Text>()
+  for (width, height) in widths.map(width => (width, 740)) + short_screens {
+    tab.resize(width, height)
+    if tab.overflows_horizontally(css(".controls"))
+        or not tab.bounding_boxes(css(".report > *, .buttons > *"))
+          .all(it => is_within(it, bar_of(tab))) {
+      faults.push("{width} by {height}")
+    }
+  }
+
+  expect faults == []
 }

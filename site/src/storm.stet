@@ -32,10 +32,8 @@ const picky_names: List<Text> = [
   "Ivan",
 ]
 
-// A name that a player has made up is numbered by its letters.
-pub fn staff_number(name: Str) -> Size {
-  (eager_names + picky_names).find(name) else name.bytes.sum(byte => Int(byte))
-}
+// This is none for a name that a player has made up.
+pub fn staff_number(name: Str) -> Size? { (eager_names + picky_names).find(name) }
 
 pub fn Storm.title(self) -> Text {
   match @id {

@@ -17,7 +17,7 @@ dd { margin: 0; font-size: 1.5rem; font-weight: 700; font-variant-numeric: tabul
 h3 { display: flex; align-items: center; gap: 0.5rem; margin: 0.8rem 0 0.3rem; font: 600 0.75rem var(--font-sans); color: var(--muted-foreground) }
 h3::after { content: ""; flex: 1; border-top: 1px solid var(--rule) }
 
-article { padding: 0.3rem 0; font-size: 0.9rem; animation: arrive 0.3s }
+article { padding: 0.3rem 0; font-size: 0.9rem; overflow-wrap: anywhere; animation: arrive 0.3s }
 article.yours { margin: 0.4rem 0 0.3rem 2rem; padding: 0.45rem 0.7rem; background: #e6efff; border-radius: 0.7rem 0.7rem 0.1rem }
 .address { font-size: 0.8rem; color: var(--muted-foreground) }
 .address b { color: var(--ink) }
