@@ -2,14 +2,17 @@
 // from README.md, on the letters of a link, and calls none of the game's rules.
 import random
 import test_tabs { BrowserTab, css, wait }
-import ./helpers { open_link, report, spot }
+import ./helpers { name_field, names, open_link, report, spot }
 import ./model { Model, Staff, Turn, Worker }
 import ./office { Move }
 
 with test_tabs
 
-// A letter for each spot, in reading order.
-data Sketch { letters: List<u8> }
+// A letter for each spot, in reading order. Whoever is put down gets a badge of their own, which
+// stays with them for good, and a name belongs to a badge.
+data Sketch { letters: List<u8>, badges: List<Int> }
+
+type Given = Map<Int, Text>
 
 fn Sketch.marks(self) -> Text { @letters.chunks(6).map(row => row.utf8_lossy()).join("-") }
 
@@ -86,7 +89,7 @@ fn Sketch.statuses(self) -> List<Text> {
   ["Par 3", "Par 4", "This takes more than 4 moves."]
 }
 
-fn Sketch.after(self, tool: Str, at: Int) -> Sketch {
+fn Sketch.after(self, tool: Str, at: Int, new_badge: Int) -> Sketch {
   // Each of "xmoOaA" becomes the letter at the same place in these.
   becomes = match tool {
     "List" => "mmmmmm"
@@ -98,12 +101,30 @@ fn Sketch.after(self, tool: Str, at: Int) -> Sketch {
 
   var next = copy self
   next.letters[at] = becomes["xmoOaA".find(@letters[at]) else panic("an unknown letter")]
+  if next.where_are("oOaA").size > @where_are("oOaA").size { next.badges[at] = new_badge }
   if next.where_are("m").size > 6 or next.where_are("oOaA").size > 14 { self } else { next }
 }
 
-fn Sketch.expect_shown(self, tab: BrowserTab) {
+fn Sketch.expect_names(self, tab: BrowserTab, given: Given) {
+  var eager = "Gary Pam Raj Deb Chad Lulu Vic Trish Bob Gigi Max Dot Hank Cleo".words().list()
+  var picky = "Ana Ben Mei Omar Ines Kofi Zoe Sven Noor Theo Yuki Luis Fay Ivan".words().list()
+  var typed = List<Text>(), shown = List<Text>()
+  for desk in @where_are("oOaA") {
+    usual = if "aA".has(@letters[desk]) { eager.remove(0) } else { picky.remove(0) }
+    name: Text = given.get(@badges[desk]) else ""
+    expect tab.value(name_field(desk / 6 + 1, desk % 6 + 1)) == name
+    typed.push(name)
+    shown.push(if name == "" { usual } else { name })
+  }
+
+  expect names(tab) == shown and tab.count(css(".names input")) == shown.size
+  spelled = typed.join("-").trim_end_chars(ascii_set("-"))
+  expect tab.address() == "/?build={@marks()}" + if spelled == "" { "" } else { "&names={spelled}" }
+}
+
+fn Sketch.expect_shown(self, tab: BrowserTab, given: Given) {
   workers = @staff().workers
-  expect tab.address() == "/?build={@marks()}"
+  @expect_names(tab, given)
   expect @statuses().has(report(tab)[0])
   expect tab.is_enabled("Play") == report(tab)[0].starts_with("Par ")
   expect tab.count(css(".fault")) == @faults().size
@@ -135,9 +156,22 @@ test "the editor shows what the model does, after each change and each Undo" {
   )
   tab = open_link("build={start}")
   var rng = random.new(start.bytes.sum(it => Int(it)))
-  var sketches: List<Sketch> = [Sketch { letters: start.bytes.filter(it => it != '-') }]
-  for _ in 0..30 {
+  var sketches: List<Sketch> = [
+    Sketch {
+      letters: start.bytes.filter(it => it != '-'),
+      badges: List.filled_by(30, at => Int(at)),
+    },
+  ]
+  var given = Map<Int, Text>(), namer = random.new(1)
+  for step in 0..30 {
     now = copy sketches[sketches.size - 1]
+
+    // Nobody is named for the first third.
+    if step >= 10 and namer.choice(now.where_are("oOaA")) is some(desk) {
+      name: Text = ["Jo", "Gary", "N{step}", ""][namer.below(4)]
+      tab.type(name_field(desk / 6 + 1, desk % 6 + 1), name)
+      given[now.badges[desk]] = name
+    }
 
     // Most changes at random leave a fault, so those are soon taken back.
     if sketches.size > 1 and rng.chance(if now.faults().is_empty() { 0.1 } else { 0.7 }) {
@@ -147,11 +181,12 @@ test "the editor shows what the model does, after each change and each Undo" {
       tool = tools[rng.below(tools.size)]
       at = rng.choice(now.where_are(if rng.chance(0.3) { "xm" } else { "oOaA" })) else rng.below(30)
       for target in [tool, spot(at / 6 + 1, at % 6 + 1)] { tab.click(target) }
-      if now.after(tool, at) != now { sketches.push(now.after(tool, at)) }
+      next = now.after(tool, at, 30 + step)
+      if next != now { sketches.push(next) }
     }
 
     wait(1s)
-    sketches[sketches.size - 1].expect_shown(tab)
+    sketches[sketches.size - 1].expect_shown(tab, given)
   }
 }
 

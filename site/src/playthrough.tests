@@ -15,18 +15,23 @@ import ./storm { Storm, list_names }
 with test_tabs
 
 // A storm that's open in a tab.
-data Sitting { tab: BrowserTab, puzzle: Storm, model: Model }
+data Sitting { tab: BrowserTab, puzzle: Storm, model: Model, given: List<Text> = [] }
 
 fn Sitting.new(number: Int) -> Sitting {
   puzzle = overtime.find(number) else panic("no such storm")
   Sitting { tab: open_storm(number), model: Model(puzzle), puzzle }
 }
 
-// This has as many people and lists as can be built.
-fn Sitting.in_fullest_office() -> Sitting {
+// This has as many people and lists as can be built. Only the page is told their names.
+fn Sitting.in_fullest_office(names: Str) -> Sitting {
   marks = "xaOaax-amomox-maAmox-omamax-xoxxxx"
   puzzle = Draft { plan: Plan.read(marks) else panic("those marks are damaged") }.storm(4)
-  Sitting { tab: open_link("office={marks}"), model: Model(puzzle), puzzle }
+  tab = open_link(if names.is_empty() { "office={marks}" } else { "office={marks}&names={names}" })
+  Sitting { tab, model: Model(puzzle), puzzle, given: names.split_text("-").map(it => Text(it)) }
+}
+
+fn Sitting.name_of(self, person: Size) -> Text {
+  if @given.get(person) is some(name) and name != "" { name } else { @puzzle.name_of(person) }
 }
 
 // Columns are 85 apart and rows 147, around the middle of the floor.
@@ -48,7 +53,7 @@ fn Sitting.wire(self, list: Size, person: Size) -> Text {
 fn Sitting.label(self, move: Move) -> Text {
   match move {
     :write(list) => "Write to {list_names[list]}"
-    :remove(person, list) => "Remove {@puzzle.name_of(person)} from {list_names[list]}"
+    :remove(person, list) => "Remove {@name_of(person)} from {list_names[list]}"
   }
 }
 
@@ -90,14 +95,13 @@ fn Sitting.expect_people(self, staff: Staff) {
       (":not(.eager)", "exactly one message")
     }
 
-    label = "{@puzzle.name_of(person)} answers {habit}, and has {worker.unread} unread. {outlook}"
+    label = "{@name_of(person)} answers {habit}, and has {worker.unread} unread. {outlook}"
     badge = if worker.unread > 0 { ":has(.unread)" } else { ":not(:has(.unread))" }
     details.push(".{mood}{frame}{badge}[transform='translate({x} {y})'][aria-label='{label}']")
   }
 
   @expect_drawn(".person", details)
-  expect @tab.texts(css(".person .name"))
-    == staff.who(_ => true).map(person => @puzzle.name_of(person))
+  expect @tab.texts(css(".person .name")) == staff.who(_ => true).map(person => @name_of(person))
   habits: List<Text> = staff.workers.map(it => if it.is_eager { "any" } else { "=1" })
   expect @tab.texts(css(".person .habit")) == habits
   expect @tab.texts(css(".person .unread"))
@@ -139,14 +143,14 @@ fn Sitting.expect_thread(self) {
     match turn.move {
       some(:write(list)) => lines.push("You to {list_names[list]}")
       some(:remove(person, list)) =>
-        lines.push("You removed {@puzzle.name_of(person)} from {list_names[list]}.")
+        lines.push("You removed {@name_of(person)} from {list_names[list]}.")
       none => {}
     }
 
     for writer in writers {
       lists = turn.deciding.workers[writer].lists.map(list => list_names[list])
       lines.push(
-        "{@puzzle.name_of(writer)} to {if lists.is_empty() { "nobody at all" } else { lists.join(" ") }}"
+        "{@name_of(writer)} to {if lists.is_empty() { "nobody at all" } else { lists.join(" ") }}"
       )
     }
   }
@@ -326,7 +330,8 @@ test "a win is judged by its moves, against its own storm's par" {
 
 test "the fullest custom storm is forecast, played and judged just as the model has it" {
   set_time_limit(5m)
-  var sitting = Sitting.in_fullest_office()
+  var sitting =
+    Sitting.in_fullest_office(each("", "Pam-Gary--Mohammed-Jo-Zoë--Ana-You-Al-Bo-Cy-Di"))
   sitting.expect_all()
   for move in solver.shortest(sitting.puzzle.floor.start(), 4) else panic("par is out of reach") {
     sitting.expect_forecast(move)
