@@ -24,18 +24,23 @@ pub data Query {
 }
 
 pub fn Query.destination(self) -> Destination {
-  // Marks that spell a plan open that very plan, with the link's subject. Any other marks, or too
-  // long a subject, open nothing.
+  // Marks that spell a plan open that very plan, with the link's subject and names. Any other
+  // marks, too long a subject, or names that don't fit, open nothing.
   spec given = if @office is not none { @office } else { @build }
   spec words = @subject else ""
+  spec cast = @names else ""
   claim (result is :numbered(_)) == (given is none)
   claim if result is :office(draft) | :build(draft) {
-    given is some(marks) and spells(marks, draft.plan.spots) and draft.subject == words
+    given is some(marks)
+      and spells(marks, draft.plan.spots)
+      and draft.subject == words
+      and roster.spells(cast, draft.names)
+      and roster.fits(cast, draft.plan.people().size)
   }
 
   claim if given is some(marks) and words.char_count() <= 60 {
     every built: Plan {
-      if spells(marks, built.spots) {
+      if spells(marks, built.spots) and roster.fits(cast, built.people().size) {
         if @office is none { result is :build(_) } else { result is :office(_) }
       }
     }
@@ -72,14 +77,34 @@ pub fn Draft.name_at(self, place: Place) -> Name {
 }
 
 pub fn Draft.with_name(self, place: Place, name: Name) -> Draft {
+  claim result.plan == @plan and result.subject == @subject
+  claim every other: Place {
+    result.name_at(other)
+      == if other == place and @plan.spots[place].is_person { name } else { @name_at(other) }
+  }
+
   @staffed(@plan, other => if other == place { name } else { @name_at(other) })
 }
 
 // Whoever is still on their spot keeps their name, though their number may change.
-pub fn Draft.with_plan(self, changed: Plan) -> Draft { @staffed(changed, place => @name_at(place)) }
+pub fn Draft.with_plan(self, changed: Plan) -> Draft {
+  claim result.plan == changed and result.subject == @subject
+  claim every place: Place {
+    stays = @plan.spots[place].is_person and changed.spots[place].is_person
+    result.name_at(place) == if stays { @name_at(place) } else { Name.blank() }
+  }
+
+  @staffed(changed, place => @name_at(place))
+}
 
 // Someone who's brought back has their name again, and names that were typed since then stay.
 pub fn Draft.undone_to(self, earlier: Draft) -> Draft {
+  claim result.plan == earlier.plan and result.subject == @subject
+  claim every place: Place {
+    stays = @plan.spots[place].is_person and earlier.plan.spots[place].is_person
+    result.name_at(place) == if stays { @name_at(place) } else { earlier.name_at(place) }
+  }
+
   @staffed(earlier.plan, place => {
     if @plan.spots[place].is_person { @name_at(place) } else { earlier.name_at(place) }
   })
@@ -102,6 +127,7 @@ fn Draft.with_words(self, start: Href) -> Href {
 
 pub fn Draft.storm(self, par: Size) -> Storm {
   claim result.id == :custom(@plan) and result.floor == @plan.floor() and result.par == par
+  claim every person, place in @plan.people() { result.names.name_of(person) == @name_at(place) }
 
   Storm {
     id: :custom(@plan),
@@ -114,8 +140,17 @@ pub fn Draft.storm(self, par: Size) -> Storm {
   }
 }
 
-// Whoever is sent a link gets the office and the subject that were built, and a reload keeps them.
+// Whoever is sent a link gets the office, subject and names that were built, and so does a reload.
 pub proof fn link_opens_what_was_built(draft: Draft) {
-  claim Query { office: draft.plan.marks(), subject: draft.subject }.destination() == :office(draft)
-  claim Query { build: draft.plan.marks(), subject: draft.subject }.destination() == :build(draft)
+  spec words = Query { subject: draft.subject, names: draft.names.spelling() }
+  claim Query { ..words, office: draft.plan.marks() }.destination() == :office(draft)
+  claim Query { ..words, build: draft.plan.marks() }.destination() == :build(draft)
+
+  roster.names_read_back(draft.names, draft.plan.people().size)
+}
+
+// A game is played on a storm's floor, judged by its par, and saved under its id.
+pub proof fn names_never_change_a_storm(draft: Draft, place: Place, name: Name, par: Size) {
+  spec renamed = draft.with_name(place, name).storm(par)
+  claim renamed == Storm { ..draft.storm(par), names: renamed.names }
 }

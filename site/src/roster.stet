@@ -34,6 +34,11 @@ pub type Roster { pub readonly names: List<Name> }
 pub fn Roster.empty() -> Roster { Roster { names: [] } }
 
 pub fn Roster.of(names: [Name]) -> Roster {
+  claim result.size() <= names.size
+  claim every person: Size {
+    result.name_of(person) == (names.get(person) else Name.blank())
+  }
+
   last = names.find_last_where(name => not name.is_blank()) else return Roster.empty()
   Roster { names: names[..=last] }
 }
@@ -44,12 +49,69 @@ pub fn Roster.name_of(self, person: Size) -> Name { @names.get(person) else Name
 
 pub fn Roster.spelling(self) -> Text { @names.map(name => name.spelling).join("-") }
 
-// Returns none if a name is too long, or there are more of them than people.
+// No name is too long, and there are no more of them than people.
+pub spec fn fits(spelling: Str, headcount: Size) -> Bool {
+  parts = spelling.split('-').remaining()
+  spelling.is_empty()
+    or parts.size <= headcount and every part in parts { unicode.trim(part).char_count() <= 8 }
+}
+
+// Each person's name is the part of the text that's in their place.
+pub spec fn spells(spelling: Str, roster: Roster) -> Bool {
+  parts = spelling.split('-').remaining()
+  every person: Size {
+    roster.name_of(person).spelling
+      == if person < parts.size { unicode.trim(parts[person]) } else { "" }
+  }
+}
+
 pub fn Roster.read(spelling: Str, headcount: Size) -> Roster? {
+  claim (result is not none) == fits(spelling, headcount)
+  claim if result is some(roster) { spells(spelling, roster) and roster.size() <= headcount }
+
   if spelling.is_empty() { return Roster.empty() }
   parts = spelling.split('-').list()
   if parts.size > headcount { return none }
   var names = List<Name>()
   for part in parts { names.push(try Name.read(part)) }
   Roster.of(names)
+}
+
+// No name is lost or changed by a link, or handed to someone else.
+pub proof fn names_read_back(roster: Roster, headcount: Size) {
+  require roster.size() <= headcount
+  claim Roster.read(roster.spelling(), headcount) == roster
+
+  spec spellings = roster.names.map(name => name.spelling)
+  if roster.size() > 0 {
+    join_splits_back(spellings)
+    prove roster.spelling().split('-').remaining() == spellings
+  }
+
+  if Roster.read(roster.spelling(), headcount) is some(found) {
+    prove every person: Size { found.name_of(person) == roster.name_of(person) }
+    same_names_same_roster(found, roster)
+  }
+}
+
+proof fn same_names_same_roster(one: Roster, other: Roster) {
+  require every person: Size { one.name_of(person) == other.name_of(person) }
+  claim one == other
+
+  if one.size() > 0 { prove not other.name_of(one.size() - 1).is_blank() }
+  if other.size() > 0 { prove not one.name_of(other.size() - 1).is_blank() }
+  prove every at in 0..one.size() { one.names[at] == other.name_of(at) }
+}
+
+proof fn join_splits_back(texts: [Text]) {
+  require texts.size > 0 and every text in texts { not text.has('-') }
+  claim texts.join("-").bytes.parts('-') == texts.map(text => text.bytes)
+
+  last = texts.size - 1
+  if last > 0 {
+    join_splits_back(texts[..last])
+    parts_join(texts[..last].join("-"), '-', texts[last])
+  } else {
+    parts_one(texts[0], '-')
+  }
 }

@@ -52,10 +52,11 @@ pub live announced: Verdict = if @beat == :settled { @verdict } else { :raging }
 tested claim @game.offices[0] == @storm.floor.start()
 tested claim @is_away == @game.has_run_alone()
 
-// A link's storm has the link's office, and the par that was found for it.
+// A link's storm has the link's office and names, and the par that was found for it.
 tested claim if @is_open and route.destination is :office(draft) {
   @storm.id == :custom(draft.plan)
     and @storm.floor == draft.plan.floor()
+    and @storm.names == draft.names
     and route.finding == Finding.par(@storm.par)
 }
 
