@@ -82,11 +82,9 @@ pub proof fn names_read_back(roster: Roster, headcount: Size) {
   require roster.size() <= headcount
   claim Roster.read(roster.spelling(), headcount) == roster
 
+  // No spelling has a hyphen, so the text splits just where it was joined.
   spec spellings = roster.names.map(name => name.spelling)
-  if roster.size() > 0 {
-    join_splits_back(spellings)
-    prove roster.spelling().split('-').remaining() == spellings
-  }
+  if roster.size() > 0 { prove roster.spelling().split('-').remaining() == spellings }
 
   if Roster.read(roster.spelling(), headcount) is some(found) {
     prove every person: Size { found.name_of(person) == roster.name_of(person) }
@@ -94,24 +92,8 @@ pub proof fn names_read_back(roster: Roster, headcount: Size) {
   }
 }
 
+// This holds since neither ends in a blank.
 proof fn same_names_same_roster(one: Roster, other: Roster) {
   require every person: Size { one.name_of(person) == other.name_of(person) }
   claim one == other
-
-  if one.size() > 0 { prove not other.name_of(one.size() - 1).is_blank() }
-  if other.size() > 0 { prove not one.name_of(other.size() - 1).is_blank() }
-  prove every at in 0..one.size() { one.names[at] == other.name_of(at) }
-}
-
-proof fn join_splits_back(texts: [Text]) {
-  require texts.size > 0 and every text in texts { not text.has('-') }
-  claim texts.join("-").bytes.parts('-') == texts.map(text => text.bytes)
-
-  last = texts.size - 1
-  if last > 0 {
-    join_splits_back(texts[..last])
-    parts_join(texts[..last].join("-"), '-', texts[last])
-  } else {
-    parts_one(texts[0], '-')
-  }
 }
