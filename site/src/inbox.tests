@@ -121,6 +121,8 @@ test "today's storm shows its result once it's won, and only on its own day"
 }
 
 test "today's result follows the device's date, even while the Inbox is open" {
+  set_time_limit(2m)
+
   // The test's clock starts at 23:00 on 28 February there, when it's 1 March in UTC.
   tab = open_blank_tab()
   tab.set_time_zone("Pacific/Honolulu")
