@@ -141,3 +141,34 @@ test "a name can be typed with spaces inside it, and a full one takes no more" {
   for key in ["home", "q"] { tab.press(key) }
   expect tab.value(field) == "zi 5  ?x" and tab.address().ends_with("&names=-zi%205%20%20%3Fx")
 }
+
+// Looks in what's spoken and in tooltips too.
+fn mentions(tab: BrowserTab, name: Str) -> Bool {
+  tab.screen().contains(name)
+    or ["aria-label", "data-tip", "placeholder"].any(it => tab.count(css("[{it}*='{name}']")) > 0)
+}
+
+test "someone who has been named is never called by their usual name" {
+  set_time_limit(2m)
+  (query, name, other) = each(("", "Pam", "Priya"), ("&names=---Priya", "Priya", "Pam"))
+  tab = open_link("build={yogurt}{query}")
+  for label in ["Copy link", "Play", "Write to sales", "Hint", "Remove {name} from kitchen"] {
+    press(tab, label)
+    expect mentions(tab, name) and not mentions(tab, other)
+  }
+}
+
+test "the fullest office keeps the longest subject and names, however fast they're typed" {
+  set_time_limit(3m)
+  tab = open_link("build=xaOaax-amomox-maAmox-omamax-xoxxxx")
+  typed = List.filled_by(14, person => "🦓".repeat(6) + person.zero_pad(2))
+  tab.type("Subject", "🦓".repeat(60))
+  for person, name in typed {
+    tab.type(css(".names label:nth-of-type({person + 1}) input"), name)
+  }
+
+  press(tab, "Play")
+  tab.reload()
+  wait(3s)
+  expect names(tab) == typed and tab.texts(css("aside dd"))[1] == "4"
+}
