@@ -27,6 +27,9 @@ pub view Tools() {
 }
 
 pub view Compose(draft: Draft) {
+  // A field that showed a Subject would keep text that's too long from its handler, which cuts it.
+  live subject: Text = draft.subject
+
   <aside aria-label="The first email">
     <header>
       <h2>"New message"</h2>
@@ -36,10 +39,10 @@ pub view Compose(draft: Draft) {
         id="subject"
         placeholder="(no subject)"
         autocomplete="off"
-        value={draft.subject}
+        value={@subject}
         on.input={workshop.set_subject(value)}
       />
-      <small>"{draft.subject.char_count()} of {link.longest_subject} characters"</small>
+      <small>"{@subject.char_count()} of {link.longest_subject} characters"</small>
     </header>
     if not draft.plan.people().is_empty() { <Names draft={draft}/> }
     <ol>
