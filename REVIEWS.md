@@ -13,7 +13,7 @@ It was all on the built site, in Chromium.
 - **The proved rules,** against a model of my own, on 60 random named offices of par 1 to 3: par, counts, hints, verdicts and Best. All agreed.
 - **The largest cases** that a search found. `xxamxO-xoooma-axmxxO-mOmomA-Axaoxx` first repeats in round 163, and skips there in 0.2 seconds. The slowest par took 0.9 seconds, and the slowest of 1,500 generated storms 0.4.
 - **Names and subjects:** typing and pasting in mid-field, Chinese and Japanese input, right-to-left names, emoji, a link's own punctuation, and links that are cut short.
-- **The editor:** erasing and undoing named people, 120 quick changes during a search, a missing worker script, and leaving it in five ways while the address trails.
+- **The editor:** erasing and undoing named people, 120 quick changes during a search, a missing worker script, and leaving it in four ways while the address trails.
 - **The rest:** three tabs winning together, damaged and blocked saves, keys in a dialog, odd storm numbers, and touch at 320 pixels.
 
 ### Bugs, worst first
@@ -25,9 +25,9 @@ It was all on the built site, in Chromium.
    - Likewise "Dr Jennifer" over "Jennifer" leaves "Jennifer", though over "Mohammed" it gives "Dr Jenni". And take the 60-character subject "Whoever took the blue mug from the kitchen, please return it". Select it all and paste the same words with "URGENT: " in front, and it doesn't change. Without its last letter, the same steps work.
 
 2. **Some emoji are stretched out of shape on a name tag.** This one is only about looks.
-   - Input: open `?build=CAKE`, name three people 👩‍💻, 👍🏽 and 👨‍👩‍👧‍👦, and press Play.
-   - Right answer: each in its own shape, as 🦓 is, and as they are in the thread. They're within the 8 characters and fit the tag, and README.md only has a long name squeezed.
-   - What it did: the first two are drawn 1.9 times too wide. The family is 3.8 times too wide, on a tag that has grown for it, and is a smear.
+   - Input: open `?office=CAKE&names=👩‍💻-👨‍👩‍👧‍👦-👍🏽-🦓`.
+   - Right answer: each in its own shape, as 🦓 is, and as 👩‍💻 is in the thread. They're within the 8 characters and fit the tag, and README.md only has a long name squeezed.
+   - What it did: 👩‍💻 and 👍🏽 are drawn 1.9 times too wide. The family is 3.8 times too wide, on a tag that has grown for it, and is a smear.
 
 ### For the owner to decide
 
