@@ -1,6 +1,6 @@
 // What the player gets by pointing at the office.
 import test_tabs { BrowserTab, css, role, wait }
-import ./helpers { open_storm, report }
+import ./helpers { names, open_link, open_storm, report }
 
 with test_tabs
 
@@ -15,16 +15,17 @@ fn middle_of(tab: BrowserTab, target: Str) -> (F64, F64) {
   (box.x + box.width / 2.0, box.y + box.height / 2.0)
 }
 
-// Moves the pointer in small steps, over whatever is on the way.
+// Unlike `hover`, this doesn't scroll or wait to get past whatever is in the way.
+fn point_at(tab: BrowserTab, x: F64, y: F64) {
+  page = tab.bounding_box(css("html"))
+  tab.point_at(css("html"), x - page.x, y - page.y)
+}
+
 fn glide(tab: BrowserTab, from: Str, to: Str) {
   (start, end) = (middle_of(tab, from), middle_of(tab, to))
   for step in 1..=12 {
     part = F64(step) / 12.0
-    tab.point_at(
-      css("html"),
-      start.0 + (end.0 - start.0) * part,
-      start.1 + (end.1 - start.1) * part,
-    )
+    point_at(tab, start.0 + (end.0 - start.0) * part, start.1 + (end.1 - start.1) * part)
     wait(20ms)
   }
 }
@@ -44,4 +45,78 @@ test "going from a person down their wire gives the forecast, and one click make
   tab.pointer_down()
   tab.pointer_up()
   expect moves(tab) == "1" and tab.is_visible("You removed {name} from {list}.")
+}
+
+// Calls up something that floats above the office, and goes from there to each move that it lies
+// over. Returns how many there were.
+fn try_moves_under(tab: BrowserTab, call_up: fn()) -> Int {
+  call_up()
+  floater = tab.bounding_box(css(".floating-panel, .toast"))
+  bar = tab.bounding_box(css(".controls"))
+  var tried = 0
+  for label in move_labels(tab) {
+    (x, y) = middle_of(tab, label)
+    if y < 0.0 or y >= bar.y or not floater.overlaps(tab.bounding_box(label)) { continue }
+    point_at(tab, x, y)
+    expect report(tab)[0] == "{label}?" and tips(tab) == []
+    tab.pointer_down()
+    tab.pointer_up()
+    expect moves(tab) == "1"
+    tab.hover(css(".report"))
+    tab.press("r")
+    call_up()
+    tried += 1
+  }
+
+  tried
+}
+
+fn move_labels(tab: BrowserTab) -> List<Text> {
+  tab.texts(css(".hub")).flat_map(list => {
+    (["Write to {list}"] + names(tab).map(name => "Remove {name} from {list}")).filter(
+      label => tab.count(label) == 1
+    )
+  })
+}
+
+test "a move that's under anyone's tooltip comes into view, is forecast, and takes one click" {
+  set_time_limit(3m)
+  (number, width, height) = each((4, 1280, 800), (2, 800, 600))
+  tab = open_storm(number)
+  tab.resize(width, height)
+  var tried = 0
+  for name in names(tab) {
+    tried += try_moves_under(tab, () => {
+      tab.hover(person(name))
+      wait(1s)
+    })
+  }
+
+  expect tried > 0
+}
+
+test "so does a move that's under Step away's tooltip, which stays while that has the focus" {
+  set_time_limit(2m)
+  tab = open_storm(10)
+  tab.resize(1200, 500)
+  tried = try_moves_under(tab, () => {
+    tab.focus("Hint")
+    tab.press("tab")
+    wait(1s)
+  })
+
+  expect tried > 0
+}
+
+test "so does a move that's under the toast for a copied link" {
+  set_time_limit(2m)
+  tab = open_link("office=xAoxxx-omoxxx-xooxxx-xxxxxx-xxxxxx")
+  tab.resize(800, 600)
+  tried = try_moves_under(tab, () => {
+    wait(5s)
+    tab.click("Copy link")
+    wait(1s)
+  })
+
+  expect tried > 0
 }
