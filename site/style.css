@@ -24,6 +24,12 @@ button:not(.ghost, .primary, :disabled):hover { background: #fff5cf }
 .toasts { --toasts-inset: 4rem 1rem auto auto }
 .toast { border: 2px solid var(--ink); background: #fff5cf; font-weight: 600 }
 
+/* What floats above the office lets the pointer through, and gives way to a move that it reaches. */
+.floating-panel, .toasts, .toast { pointer-events: none }
+.toast-dismiss { pointer-events: auto }
+.app:has(.move:hover) .floating-panel { visibility: hidden }
+.app:has(.move:hover) .toast { opacity: 0.25 }
+
 .list-0 { --list: #0d8577 }
 .list-1 { --list: #c25a0c }
 .list-2 { --list: #7d4fd3 }
