@@ -1,5 +1,5 @@
 // What the player gets by pointing at the office.
-import test_tabs { BrowserTab, css, role, wait }
+import test_tabs { BrowserTab, css, open_tab, role, wait }
 import ./helpers { names, open_link, open_storm, report }
 
 with test_tabs
@@ -119,4 +119,24 @@ test "so does a move that's under the toast for a copied link" {
   })
 
   expect tried > 0
+}
+
+test "a tooltip that opens while mail is flying has the new count once it lands" {
+  told = "Ben answers exactly one message, and has 3 unread. Has too many to answer."
+  tab = open_storm(4)
+  tab.click("Write to kitchen")
+  wait(250ms)
+  tab.hover(person("Ben"))
+  wait(5s)
+  expect tips(tab) == [told]
+  for target in [css("h1"), person("Ben")] { tab.hover(target) }
+  wait(1s)
+  expect tips(tab) == [told]
+}
+
+test "so does one that opens with the storm" {
+  tab = open_tab("/?storm=1")
+  tab.hover(person("Ana"))
+  wait(5s)
+  expect tips(tab) == ["Ana answers exactly one message, and has 1 unread. Is about to reply."]
 }
