@@ -1,6 +1,6 @@
 // What the player gets by pointing at the office.
 import test_tabs { BrowserTab, css, open_tab, role, wait }
-import ./helpers { names, open_link, open_storm, report }
+import ./helpers { name_field, names, open_link, open_storm, press, report }
 
 with test_tabs
 
@@ -139,4 +139,65 @@ test "so does one that opens with the storm" {
   tab.hover(person("Ana"))
   wait(5s)
   expect tips(tab) == ["Ana answers exactly one message, and has 1 unread. Is about to reply."]
+}
+
+// What a tooltip should say, going only by how the person is drawn.
+fn as_drawn(tab: BrowserTab, desk: Str) -> Text {
+  count = tab.texts(css("{desk} .unread")).first() else "0"
+  habit = if tab.texts(css("{desk} .habit")) == ["any"] {
+    "anything"
+  } else {
+    "exactly one message"
+  }
+
+  outlook = if tab.count(css("{desk} .bubble")) == 1 {
+    "Is about to reply."
+  } else if tab.count(css("{desk} .snore")) == 1 {
+    "Has just written, and is resting."
+  } else if count == "0" {
+    "Has nothing to answer."
+  } else {
+    "Has too many to answer."
+  }
+
+  "{tab.texts(css("{desk} .name"))[0]} answers {habit}, and has {count} unread. {outlook}"
+}
+
+// The ways in which a person can change under a pointer that keeps still.
+type Upset = rounds_run | win_calms_down | forecast_shows | back_renames
+
+test "a tooltip agrees with the board at every moment, however its person changes" {
+  set_time_limit(3m)
+  upset = each(Upset.all)
+  link = "office=xAoxxx-omoxxx-xooxxx-xxxxxx-xxxxxx"
+  tab = open_link(if upset == :rounds_run { "storm=4" } else { "{link}&names=Al-Bo-Cy" })
+  match upset {
+    :rounds_run => tab.click("Step away")
+    :win_calms_down => tab.click("Write to kitchen")
+    :forecast_shows => {}
+    :back_renames => {
+      press(tab, "Edit a copy")
+      tab.type(name_field(2, 1), "Di")
+      press(tab, "Play")
+    }
+  }
+
+  desk = ".board .person:nth-child(3 of .person)"
+  tab.hover(css(desk))
+  var told = Set<Text>()
+  for step in 0..40 {
+    if step == 10 and upset == :forecast_shows { tab.focus("Write to kitchen") }
+    if step == 10 and upset == :back_renames {
+      for _ in 0..2 { tab.back() }
+    }
+
+    for tip in tips(tab) {
+      expect tip == as_drawn(tab, desk)
+      told.add(tip)
+    }
+
+    wait(100ms)
+  }
+
+  expect told.size > 1
 }
