@@ -1,4 +1,4 @@
-import test_tabs { css, wait }
+import test_tabs { css, role, wait }
 
 import ./helpers { open_storm, press, report }
 
@@ -11,8 +11,10 @@ test "the first storm shows each person's habit, mail and mood" {
   expect tab.texts(css(".resting .name")) == ["Gary"]
   expect tab.texts(css(".typing .unread")) == ["1", "1", "1", "1", "1"]
   expect tab.count(css(".wire")) == 6
-  expect tab.attribute(css(".person.resting"), "data-tip")
-    == "Gary answers anything, and has 0 unread. Has just written, and is resting."
+  tab.hover(css(".person.resting"))
+  wait(1s)
+  expect tab.texts(role(:tooltip))
+    == ["Gary answers anything, and has 0 unread. Has just written, and is resting."]
 }
 
 test "one message silences the first storm, and Undo brings it back" {

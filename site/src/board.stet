@@ -1,9 +1,10 @@
 // Draws the office. Each list is a colored rug, with a hub that's wired to each of its members.
 import icons { Icon }
+import widgets/floating
 import ./layout { Layout, Point }
 import ./mail { Mail }
 import ./office { Move }
-import ./person { Person }
+import ./person { Person, introduce }
 import ./session
 import ./storm { list_names }
 
@@ -19,6 +20,8 @@ task follow_window {
 }
 
 pub view Board() {
+  var pointed_at: Size? = none
+
   <svg
     class="board"
     viewBox="{-@plan.width / 2.0} {-@plan.height / 2.0} {@plan.width} {@plan.height}"
@@ -35,10 +38,42 @@ pub view Board() {
     }
     for list in 0..@plan.hubs.size { <MailingList list={list}/> }
     for number, colleague in session.shown.colleagues key number {
-      <Person name={session.storm.name_of(number)} colleague={colleague} at={@plan.desks[number]}/>
+      <Person
+        id="person-{number}"
+        name={session.storm.name_of(number)}
+        colleague={colleague}
+        at={@plan.desks[number]}
+        on.pointerenter={if not event.touch { @pointed_at = number }}
+        on.pointerleave={@pointed_at = none}
+      />
     }
     <Mail plan={@plan}/>
   </svg>
+  if @pointed_at is some(number) { <Introduction key={number} number={number}/> }
+}
+
+// A `data-tip` is read only once, so this tooltip is drawn from the same office as the board is.
+view Introduction(number: Size) {
+  var is_shown = false
+
+  task show_until_input {
+    await sleep(300ms)
+    @is_shown = true
+    _ = await Window.wait_for_input(takes_escape: true)
+    @is_shown = false
+  }
+
+  if @is_shown {
+    <floating.Panel
+      id="introduction"
+      anchor={:element("#person-{number}")}
+      placement={floating.Placement { align: :center }}
+    >
+      <span role="tooltip">
+        {introduce(session.storm.name_of(number), session.shown.colleagues[number])}
+      </span>
+    </floating.Panel>
+  }
 }
 
 fn line(from: Point, to: Point) -> Text { "M{from.x} {from.y}L{to.x} {to.y}" }

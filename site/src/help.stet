@@ -1,7 +1,7 @@
 // The rules, in full for the dialog and in brief for under the office.
 import ./layout { Point }
 import ./office { Colleague }
-import ./person { Person }
+import ./person { Person, introduce }
 
 pub view Help() {
   <div class="help">
@@ -45,7 +45,7 @@ pub view Help() {
 view Example(name: Str, colleague: Colleague, children: view()) {
   <figure>
     <svg viewBox="-65 -62 130 128" aria-hidden="true">
-      <Person name={name} colleague={colleague} at={Point { x: 0.0, y: 0.0 }}/>
+      <Person name={name} colleague={colleague} at={Point { x: 0.0, y: 0.0 }} data-tip={introduce(name, colleague)}/>
     </svg>
     <figcaption>children()</figcaption>
   </figure>

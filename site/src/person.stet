@@ -31,12 +31,12 @@ fn mood_of(colleague: Colleague) -> Mood {
   if colleague.unread > 0 { :swamped } else { :calm }
 }
 
-fn introduce(name: Str, colleague: Colleague) -> Text {
+pub fn introduce(name: Str, colleague: Colleague) -> Text {
   habit = if colleague.habit == :answers_anything { "anything" } else { "exactly one message" }
   "{name} answers {habit}, and has {colleague.unread} unread. {mood_of(colleague).outlook}"
 }
 
-pub view Person(name: Str, colleague: Colleague, at: Point) {
+pub view Person(name: Str, colleague: Colleague, at: Point, ...g) {
   live mood = mood_of(colleague)
   live is_eager = colleague.habit == :answers_anything
 
@@ -46,7 +46,7 @@ pub view Person(name: Str, colleague: Colleague, at: Point) {
     transform="translate({at.x} {at.y})"
     role="img"
     aria-label={introduce(name, colleague)}
-    data-tip={introduce(name, colleague)}
+    ...
   >
     if @is_eager {
       <path class="frame" d={starburst}/>

@@ -179,6 +179,10 @@ test "a tooltip agrees with the board at every moment, however its person change
       press(tab, "Edit a copy")
       tab.type(name_field(2, 1), "Di")
       press(tab, "Play")
+
+      // The pointer has been left on Step away, which has a tooltip of its own.
+      tab.hover(css("h1"))
+      wait(1s)
     }
   }
 
@@ -200,4 +204,28 @@ test "a tooltip agrees with the board at every moment, however its person change
   }
 
   expect told.size > 1
+}
+
+test "a person's tooltip waits for the pointer to rest, and goes when it leaves or at Escape" {
+  tab = open_storm(1)
+  tab.hover(person("Ana"))
+  wait(200ms)
+  expect tips(tab) == []
+  wait(200ms)
+  expect tips(tab).size == 1
+  if each(true, false) { tab.hover(css("h1")) } else { tab.press("escape") }
+  wait(1s)
+  expect tips(tab) == []
+}
+
+test "a tooltip goes if the badge that the pointer was on goes from under it" {
+  tab = open_storm(1)
+  badge = tab.bounding_box(css(".person[aria-label^='Ana '] .unread"))
+  point_at(tab, badge.x + badge.width * 0.9, badge.y + badge.height * 0.4)
+  wait(400ms)
+  expect tips(tab).size == 1
+  tab.fire_event("Write to kitchen", "click")
+  wait(2s)
+  tab.hover(css("h1"))
+  expect tab.count(css(".unread")) == 0 and tips(tab) == []
 }
