@@ -72,15 +72,18 @@ class Tab:
             self.call("Input.dispatchKeyEvent", type="keyDown", key=key, autoRepeat=count > 0)
         self.call("Input.dispatchKeyEvent", type="keyUp", key=key)
 
+    def find(self, label):
+        """The code that gives the control with this label."""
+        return f"""[...document.querySelectorAll('button, .move')]
+            .find(it => (it.ariaLabel ?? it.innerText) == {json.dumps(label)})"""
+
+    def scroll_to(self, label):
+        self.evaluate(f"{self.find(label)}.scrollIntoView({{ block: 'nearest' }})")
+
     def point_at(self, label):
-        """Scrolls to a control if need be, and moves the pointer to its middle."""
-        x, y = self.evaluate(f"""{{
-            const target = [...document.querySelectorAll('button, .move')]
-                .find(it => (it.ariaLabel ?? it.innerText) == {json.dumps(label)})
-            target.scrollIntoView({{ block: 'nearest' }})
-            const box = target.getBoundingClientRect();
-            [box.x + box.width / 2, box.y + box.height / 2]
-        }}""")
+        self.scroll_to(label)
+        box = self.evaluate(f"{self.find(label)}.getBoundingClientRect().toJSON()")
+        x, y = box["x"] + box["width"] / 2, box["y"] + box["height"] / 2
         self.call("Input.dispatchMouseEvent", type="mouseMoved", x=x, y=y)
         return x, y
 

@@ -68,10 +68,57 @@ def check_forecast(tab):
         check(tab, "the forecast", screen)
 
 
+def screens():
+    """The smallest window and a laptop's, and both sides of each change of layout."""
+    for font in [12, 20, 24]:
+        widths = [800, 1280] + [int(rem * font) - less for rem in [37.5, 56.25, 75] for less in [0, 1]]
+        heights = [600, 900] + [int(31.25 * font) - less for less in [0, 1]]
+        yield from ((font, w, h) for w in widths for h in heights if w >= 800 and h >= 600)
+
+
+WIDE_NAME = "office=omamox-Aaoaxx-xxmxxx-xooxxx-xxxxxx&names=---WWWWWWWW"
+LONG_STORM = "office=xxamxO-xoooma-axmxxO-mOmomA-Axaoxx"
+
+# An address, what's clicked there, the move that's then forecast, and what the bar says.
+SCENES = [
+    ("storm=12", [], None, "are typing"),
+    ("storm=4", [], "Write to kitchen", "(circled). Tap again to do it."),
+    (WIDE_NAME, [], "Remove WWWWWWWW from kitchen", "Remove WWWWWWWW from kitchen?"),
+    (WIDE_NAME, ["Write to sales", "Hint"], None, "Remove WWWWWWWW from kitchen."),
+    ("storm=12", ["Write to kitchen", "Hint"], None, "Try Undo or Restart."),
+    (LONG_STORM, ["Step away"], None, "You're away from your desk."),
+    (LONG_STORM, ["Step away", "Skip ahead"], None, "Round 163 is exactly"),
+    ("storm=1", ["Write to kitchen"], None, "That's par."),
+    ("build=Axxxxx-xxxxxx-xxxxxx-xxxxxx-xxxxxx", [], None, "Everyone needs a list"),
+]
+
+
+def check_every_scene(tab):
+    # With a touch screen, the buttons are larger and a forecast is longer.
+    tab.call("Emulation.setTouchEmulationEnabled", enabled=True)
+    tab.call("Emulation.setFocusEmulationEnabled", enabled=True)
+    for query, labels, move, words in SCENES:
+        tab.set_screen(16, 1280, 800)
+        tab.visit(query)
+        tab.wait_for(words if query.startswith("build") else "typing")
+        for label in labels:
+            tab.click(label)
+        tab.call("Input.dispatchMouseEvent", type="mouseMoved", x=0, y=0)
+        for screen in screens():
+            tab.set_screen(*screen)
+            tab.evaluate("scrollTo(0, 0)")
+            if move:
+                tab.evaluate(f"{tab.find(move)}.focus()")
+                tab.scroll_to(move)
+            tab.wait_for(words)
+            check(tab, words, screen)
+
+
 with open_tab() as tab:
     # Everything is then measured at rest.
     tab.call("Emulation.setEmulatedMedia", features=[{"name": "prefers-reduced-motion", "value": "reduce"}])
     check_verdict(tab)
     check_forecast(tab)
+    check_every_scene(tab)
 
 assert not faults, f"{len(faults)} faults, such as:\n" + "\n".join(faults[:30])
