@@ -69,11 +69,12 @@ def check_forecast(tab):
 
 
 def screens():
-    """The smallest window and a laptop's, and both sides of each change of layout."""
-    for font in [12, 20, 24]:
-        widths = [800, 1280] + [int(rem * font) - less for rem in [37.5, 56.25, 75] for less in [0, 1]]
-        heights = [600, 900] + [int(31.25 * font) - less for less in [0, 1]]
+    """The smallest window, a laptop's and a large one, and both sides of each change of layout."""
+    for font in [12, 16, 20, 24]:
+        widths = [800, 1280] + [int(rem * font) - less for rem in [37.5, 56.25, 77] for less in [0, 1]]
+        heights = [600] + [int(31.25 * font) - less for less in [0, 1]]
         yield from ((font, w, h) for w in widths for h in heights if w >= 800 and h >= 600)
+        yield (font, 1920, 1080)
 
 
 WIDE_NAME = "office=omamox-Aaoaxx-xxmxxx-xooxxx-xxxxxx&names=---WWWWWWWW"

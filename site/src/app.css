@@ -20,7 +20,9 @@ main.notice { display: flex; flex-direction: column; align-items: center; justif
 .title { display: flex; align-items: center; justify-content: space-between }
 .title h2 { margin: 0; font-size: 1.5rem }
 
-@media (max-width: 899px) {
+/* Every breakpoint is in rem, like the sizes that it makes room for, so that it moves with the
+   browser's font size. */
+@media (width < 56.25rem) {
   .app { height: auto; padding: 0 0.5rem 0.5rem }
   header { gap: 0.15rem }
   header img { width: 1.75rem }
@@ -33,18 +35,18 @@ main.notice { display: flex; flex-direction: column; align-items: center; justif
 }
 
 /* The honeycomb is never stood on its end, so on a phone it needs less height than a game does. */
-@media (max-width: 599px) {
+@media (width < 37.5rem) {
   .building { height: auto }
   .building .floor { flex: none }
 }
 
 /* A long name can take the headline in the bar onto a second line. */
-@media (max-width: 479px) {
+@media (width < 30rem) {
   .named { --second-line: 1.5rem }
 }
 
 /* On a phone that's on its side, the controls go beside the office. */
-@media (max-height: 499px) and (min-width: 600px) {
+@media (height < 31.25rem) and (width >= 37.5rem) {
   .app { height: auto }
   main { display: flex; flex-direction: column }
   .stage { display: grid; grid-template: auto minmax(0, 1fr) auto / minmax(0, 1fr) 17rem; height: max(22rem, 100dvh - 1rem) }

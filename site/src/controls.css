@@ -16,18 +16,18 @@
 .buttons { display: flex; gap: 0.4rem }
 .buttons > * { min-height: 2.6rem; white-space: nowrap }
 
-@media (max-width: 1199px) {
+@media (width < 77rem), (height < 31.25rem) {
   .controls { flex-direction: column; align-items: stretch; gap: 0; height: calc(8.75rem + var(--second-line, 0px)); padding: 0.6rem }
   .report strong { font-size: 1.15rem }
   .buttons > * { flex: auto; padding-inline: 0.4rem }
 }
 
-@media (max-width: 479px) {
+@media (width < 30rem) {
   .buttons :global(svg) { display: none }
   .buttons > * { padding-block: 0; font-size: 0.9rem; line-height: 1.1; white-space: normal }
 }
 
-@media (max-height: 499px) and (min-width: 600px) {
+@media (height < 31.25rem) and (width >= 37.5rem) {
   .controls { top: 0; grid-area: 1 / 2 / -1; flex-direction: column; align-items: stretch; height: 13.25rem; padding: 0.6rem; border: 0; background: none }
   .buttons { display: grid; grid-template-columns: 1fr 1fr }
   .buttons > * { padding-block: 0; line-height: 1.1; white-space: normal }

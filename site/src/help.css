@@ -14,6 +14,6 @@ figcaption { font-size: 0.85rem; line-height: 1.25; color: var(--ink) }
 .picky { background: var(--ink) }
 .count { background: #6b6980 }
 
-@media (max-width: 599px) {
+@media (width < 37.5rem) {
   .legend { column-gap: 0.6rem; font-size: 0.72rem }
 }

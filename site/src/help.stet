@@ -45,7 +45,12 @@ pub view Help() {
 view Example(name: Str, colleague: Colleague, children: view()) {
   <figure>
     <svg viewBox="-65 -62 130 128" aria-hidden="true">
-      <Person name={name} colleague={colleague} at={Point { x: 0.0, y: 0.0 }} data-tip={introduce(name, colleague)}/>
+      <Person
+        name={name}
+        colleague={colleague}
+        at={Point { x: 0.0, y: 0.0 }}
+        data-tip={introduce(name, colleague)}
+      />
     </svg>
     <figcaption>children()</figcaption>
   </figure>

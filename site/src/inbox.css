@@ -12,7 +12,7 @@ li a:hover, li a[aria-current] { background: #fff5cf }
 .unsolved .subject { font-weight: 700 }
 small { white-space: nowrap; color: var(--muted-foreground) }
 
-@media (max-width: 479px) {
+@media (width < 30rem) {
   li a { display: grid; grid-template-columns: auto 1fr auto; row-gap: 0; padding-inline: 0 }
   .place, li :global(.mugs) { grid-row: span 2 }
   li small { grid-area: 2 / 2 }

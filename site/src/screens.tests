@@ -36,7 +36,9 @@ test "the way back from an endless storm isn't cut off on a phone" {
 }
 
 // Common phones and tablets, and both sides of each width at which the styles change.
-const widths = [320, 344, 360, 375, 390, 419, 420, 430, 479, 480, 599, 600, 899, 900, 1199, 1200]
+const widths = [
+  320, 344, 360, 375, 390, 419, 420, 430, 479, 480, 599, 600, 899, 900, 1199, 1200, 1231, 1232,
+]
 
 table Scene | shows: Str {
   opening   | "are typing"
