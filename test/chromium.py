@@ -68,8 +68,11 @@ class Tab:
             time.sleep(0.02)
 
     def press(self, key, repeats=0):
+        # A dialog closes only for a key that has Escape's number.
+        number = 27 if key == "Escape" else 0
         for count in range(repeats + 1):
-            self.call("Input.dispatchKeyEvent", type="keyDown", key=key, autoRepeat=count > 0)
+            self.call("Input.dispatchKeyEvent",
+                      type="keyDown", key=key, windowsVirtualKeyCode=number, autoRepeat=count > 0)
         self.call("Input.dispatchKeyEvent", type="keyUp", key=key)
 
     def find(self, label):
