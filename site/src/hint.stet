@@ -40,3 +40,19 @@ pub fn find(game: Game, par: Size) -> Hint {
   proof ending.moves_show_it_can_end(now.after_move(first).after_replies(), moves[1..])
   :make(first, game.moves.size + moves.size)
 }
+
+// A hint stays with the game and par that it was found for, so it can't be taken for another's.
+pub type Remembered { game: Game, par: Size, hint: Hint }
+  claim @hint == find(@game, @par)
+
+// A search can take seconds, so the last one isn't made again.
+pub fn recall_or_find(edit last: Remembered?, game: Game, par: Size) -> Hint {
+  claim result == find(game, par)
+  claim last is some(kept) and kept.game == game and kept.par == par
+  claim if old last is some(kept) and kept.game == game and kept.par == par { find never called }
+
+  if last is some(kept) and kept.game == game and kept.par == par { return kept.hint }
+  hint = find(game, par)
+  last = Remembered { game, par, hint }
+  hint
+}

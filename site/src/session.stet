@@ -33,6 +33,7 @@ var has_calmed_down = false
 // The move that the player is pointing at.
 pub var aim: Move? = none
 pub var suggestion: Hint? = none
+var last_hint: hint.Remembered? = none
 
 live verdict = @game.verdict()
 pub live can_move = @is_open and @verdict == :raging and not @is_away
@@ -147,7 +148,7 @@ pub fn ask_for_hint() {
   if not @can_move { return }
   settle()
   @aim = none
-  @suggestion = hint.find(@game, @storm.par)
+  @suggestion = hint.recall_or_find(edit @last_hint, @game, @storm.par)
 }
 
 fn forget_plans() {
