@@ -1,11 +1,12 @@
 // The editor's tools, and the email that will start the storm.
+import browser
 import icons { Icon }
 import ./link { Draft }
 import ./par
 import ./plan { Place, row_size }
 import ./roster { Name }
 import ./storm
-import ./workshop { Tool }
+import ./workshop { Entry, Tool }
 
 pub view Tools() {
   <div class="tools" role="group" aria-label="What a press on a spot does">
@@ -26,6 +27,12 @@ pub view Tools() {
   </div>
 }
 
+// Some phone keyboards paste as if they were typing, but typing adds one character at a time.
+fn entry_of(event: EventHandle, before: Str, after: Str) -> Entry {
+  is_paste = browser.event_of(event)?.as<InputEvent>()?.input_type == "insertFromPaste"
+  if is_paste or after.char_count() > before.char_count() + 1 { :paste } else { :typing }
+}
+
 pub view Compose(draft: Draft) {
   // A field that showed a Subject would keep text that's too long from its handler, which cuts it.
   live subject: Text = draft.subject
@@ -40,7 +47,7 @@ pub view Compose(draft: Draft) {
         placeholder="(no subject)"
         autocomplete="off"
         value={@subject}
-        on.input={workshop.set_subject(value)}
+        on.input={workshop.set_subject(value, entry_of(event.handle, @subject, value))}
       />
       <small>"{@subject.char_count()} of {link.longest_subject} characters"</small>
     </header>
@@ -80,6 +87,7 @@ view NameField(place: Place, name: Name, goes_by: Str) {
   // The spaces at the ends of this stay until the field is left, or the name changes another way.
   var typed = ""
 
+  live shown: Text = if Name.of(@typed) == name { @typed } else { name.text() }
   live spot = "{place / row_size + 1}, spot {place % row_size + 1}"
 
   <label>
@@ -89,8 +97,8 @@ view NameField(place: Place, name: Name, goes_by: Str) {
       placeholder={goes_by}
       autocomplete="off"
       spellcheck="false"
-      value={if Name.of(@typed) == name { @typed } else { name.text() }}
-      on.input={@typed = workshop.set_name(place, value)}
+      value={@shown}
+      on.input={@typed = workshop.set_name(place, value, entry_of(event.handle, @shown, value))}
       on.blur={@typed = ""}
     />
   </label>

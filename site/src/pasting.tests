@@ -66,3 +66,9 @@ test "any paste goes in and the whole is cut, and only a typed letter is refused
     }
   }
 }
+
+test "a space in front of a full name doesn't make the next letter a paste" {
+  tab = open_link("{cake}&names=Mohammed")
+  for key in ["home", "space", "home", "x"] { tab.press_in(name_field(1, 2), key) }
+  expect names(tab)[0] == "Mohammed"
+}

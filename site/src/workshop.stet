@@ -79,23 +79,26 @@ pub fn undo_change() {
   if @history.undo(edit earlier) { keep(now.undone_to(earlier)) }
 }
 
-// A field that's full takes no more, and what's pasted is cut to fit.
-fn cut_to_fit(typed: Str, before: Str, longest: Size) -> Text {
+pub type Entry = typing | paste
+
+// A field that's full takes no typed letter. A paste always goes in, and the whole is cut to fit.
+fn cut_to_fit(typed: Str, entry: Entry, before: Str, longest: Size) -> Text {
   is_added_to = typed.size > before.size
     and before.common_prefix(typed).size + before.common_suffix(typed).size >= before.size
-  if is_added_to and before.char_count() == longest { before } else { typed.first_chars(longest) }
+  is_refused = entry == :typing and is_added_to and before.char_count() == longest
+  if is_refused { before } else { typed.first_chars(longest) }
 }
 
-pub fn set_subject(typed: Str) {
+pub fn set_subject(typed: Str, entry: Entry) {
   before = @draft else return
-  keep(Draft { ..before, subject: cut_to_fit(typed, before.subject, link.longest_subject) })
+  keep(Draft { ..before, subject: cut_to_fit(typed, entry, before.subject, link.longest_subject) })
 }
 
 // Returns what the field should hold. That keeps a space at the end, since a word may follow it.
-pub fn set_name(place: Place, typed: Str) -> Text {
+pub fn set_name(place: Place, typed: Str, entry: Entry) -> Text {
   before = @draft else return typed
   trimmed = unicode.trim(typed)
-  kept = cut_to_fit(trimmed, before.name_at(place).text(), roster.longest_name)
+  kept = cut_to_fit(trimmed, entry, before.name_at(place).text(), roster.longest_name)
   keep(before.with_name(place, Name.of(kept) else panic("a name was cut too long")))
   if kept == trimmed { typed } else { kept }
 }
