@@ -97,8 +97,10 @@ test "a move that's under anyone's tooltip comes into view, is forecast, and tak
 
 test "so does a move that's under Step away's tooltip, which stays while that has the focus" {
   set_time_limit(2m)
-  tab = open_storm(10)
-  tab.resize(1200, 500)
+  tab = open_link("office=Amaxxx-xxxxxx-xxxAma-xxxxxx-xxxxxx")
+
+  // The tooltip reaches the office only from a bar of one row, in a low window.
+  tab.resize(1280, 500)
   tried = try_moves_under(tab, () => {
     tab.focus("Hint")
     tab.press("tab")
