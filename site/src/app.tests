@@ -1,6 +1,6 @@
 import test_tabs { css, role, wait }
 
-import ./helpers { open_storm, press, report }
+import ./helpers { click_and_wait, open_storm, report }
 
 with test_tabs
 
@@ -20,21 +20,21 @@ test "the first storm shows each person's habit, mail and mood" {
 test "one message silences the first storm, and Undo brings it back" {
   tab = open_storm(1)
   expect tab.is_disabled("Undo")
-  press(tab, "Write to kitchen")
+  click_and_wait(tab, "Write to kitchen")
   expect report(tab)[0] == "Total silence, in 1 move."
   expect tab.count(css(".typing")) == 0 and tab.is_disabled("Write to kitchen")
-  press(tab, "Undo")
+  click_and_wait(tab, "Undo")
   expect report(tab)[0] == "5 colleagues are typing…"
 }
 
 test "a removal cuts one wire, and the leaver's reply reaches nobody" {
   tab = open_storm(1)
-  press(tab, "Remove Ana from kitchen")
+  click_and_wait(tab, "Remove Ana from kitchen")
   expect tab.attribute(css(".wire.cut"), "d") == "M0 0L85 -147"
   expect not tab.is_visible("Remove Ana from kitchen")
   expect tab.texts(css(".unread")) == ["4", "3", "3", "3", "3"]
   expect report(tab)[0] == "1 colleague is typing…"
-  press(tab, "Restart")
+  click_and_wait(tab, "Restart")
   expect tab.is_visible("Remove Ana from kitchen") and tab.count(css(".wire.cut")) == 0
 }
 
@@ -52,7 +52,7 @@ test "the page says endless only once a round has repeated" {
 
 test "coming back keeps the moves, and stops the rounds" {
   tab = open_storm(1)
-  press(tab, "Remove Ana from kitchen")
+  click_and_wait(tab, "Remove Ana from kitchen")
   tab.click("Step away")
   for label in each(["Undo"][..], ["Skip ahead", "Back to your desk"][..]) { tab.click(label) }
   wait(1m)
@@ -70,7 +70,7 @@ test "the shortcuts do what the help says" {
 
   tab.press("h")
   expect report(tab)[0] == "Write to kitchen."
-  for label in ["Remove Ana from kitchen", "Remove Ben from kitchen"] { press(tab, label) }
+  for label in ["Remove Ana from kitchen", "Remove Ben from kitchen"] { click_and_wait(tab, label) }
 
   // Left where it is, the pointer would forecast Ben's removal as soon as his scissors came back.
   tab.hover(css("h1"))
@@ -112,7 +112,7 @@ test "sound is off until it's asked for, and a round plays out with it on" {
   expect tab.attribute("Sound", "aria-pressed") == "false"
   tab.click("Sound")
   expect tab.attribute("Sound", "aria-pressed") == "true"
-  press(tab, "Remove Ana from kitchen")
+  click_and_wait(tab, "Remove Ana from kitchen")
   expect report(tab)[0] == "1 colleague is typing…"
 }
 

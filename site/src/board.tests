@@ -1,5 +1,5 @@
 import test_tabs { css }
-import ./helpers { open_storm, press }
+import ./helpers { click_and_wait, open_storm }
 
 with test_tabs
 
@@ -7,7 +7,7 @@ test "each list is drawn with its name, and its rug follows its members" {
   tab = open_storm(2)
   expect tab.texts(css(".hub")) == ["kitchen", "sales"]
   expect tab.attribute("Write to sales", "transform") == "translate(0 147)"
-  press(tab, "Remove Pam from sales")
+  click_and_wait(tab, "Remove Pam from sales")
   expect tab.attribute(css(".rug.list-1"), "d") == "M0 147L-85 0M0 147L-170 147M0 147L170 147"
 }
 

@@ -1,7 +1,7 @@
 // Playing a storm that someone has built.
 import sim { always }
 import test_tabs { BrowserTab, css, open_tab, wait }
-import ./helpers { names, open_link, open_storm, press, put, report, shown_best, spot }
+import ./helpers { click_and_wait, names, open_link, open_storm, put, report, shown_best, spot }
 
 with test_tabs
 
@@ -27,7 +27,7 @@ test "a custom win is saved under its marks, and counts for no numbered storm" {
   tab.store(:local, key, earlier)
   visit(tab, mug)
   expect shown_best(tab) is none
-  press(tab, "Write to kitchen")
+  click_and_wait(tab, "Write to kitchen")
   expect report(tab)[0] == "Total silence, in 1 move." and shown_best(tab) == "1"
   expect tab.stored(:local, key) == earlier
   expect tab.stored(:local, custom_key) == `{"best":{"xAoxxx-omoxxx-xooxxx-xxxxxx-xxxxxx":1}}`
@@ -50,11 +50,11 @@ test "a link's storm plays by the old rules, and its best belongs to its marks a
   tab = open_link("{yogurt}&subject=Who%20ate%20my%20%3Cb%3Eyogurt%3C%2Fb%3E%20%26%20why%3F")
   expect heading(tab) == ["Custom storm", "RE: Who ate my <b>yogurt</b> & why?"]
   expect shown_par(tab) == "2" and tab.texts(css(".typing .name")) == ["Ana", "Gary", "Raj"]
-  for label in ["Step away", "Skip ahead"] { press(tab, label) }
+  for label in ["Step away", "Skip ahead"] { click_and_wait(tab, label) }
   expect report(tab)[1] == "Round 3 is exactly the same as round 1."
-  for label in ["Restart", "Hint"] { press(tab, label) }
+  for label in ["Restart", "Hint"] { click_and_wait(tab, label) }
   expect report(tab)[0] == "Write to sales."
-  for label in ["Write to sales", "Remove Pam from kitchen"] { press(tab, label) }
+  for label in ["Write to sales", "Remove Pam from kitchen"] { click_and_wait(tab, label) }
   expect report(tab)[0] == "Total silence, in 2 moves." and not tab.is_visible("Next storm")
   expect tab.attribute(css(".stamp .mugs"), "aria-label") == "3 of 3 mugs"
   expect tab.is_focused("Edit a copy")
@@ -62,16 +62,16 @@ test "a link's storm plays by the old rules, and its best belongs to its marks a
   visit(tab, yogurt + each("", "&subject=", "&subject=%20%C2%A0"))
   expect heading(tab) == ["Custom storm", "RE: (no subject)"] and shown_best(tab) == "2"
 
-  press(tab, "Edit a copy")
+  click_and_wait(tab, "Edit a copy")
   expect tab.value("Subject") != "(no subject)"
   for (target, name, par) in [
     ("Answers anything", "Chad", 3), ("Undo", "Ines", 2), ("Answers anything", "Chad", 3),
   ] {
-    if target == "Undo" { press(tab, target) } else { put(tab, target, [(4, 3)]) }
+    if target == "Undo" { click_and_wait(tab, target) } else { put(tab, target, [(4, 3)]) }
     expect names(tab).last() == name and report(tab)[0] == "Par {par}"
   }
 
-  press(tab, "Play")
+  click_and_wait(tab, "Play")
   expect shown_par(tab) == "3" and shown_best(tab) is none
 }
 
@@ -155,7 +155,7 @@ test "a custom save that can't be read is set aside, and costs no numbered resul
   tab.store(:local, custom_key, "mug")
   visit(tab, mug)
   expect shown_best(tab) is none and tab.texts(css(".waiting")) == ["11"]
-  press(tab, "Write to kitchen")
+  click_and_wait(tab, "Write to kitchen")
   expect shown_best(tab) == "1" and tab.stored(:local, "{custom_key}.unread") == "mug"
   expect tab.stored(:local, key) == `{"best":[[1,3]]}`
 }

@@ -1,6 +1,6 @@
 import sim { always }
 import test_tabs { BrowserTab, css, open_tab, wait }
-import ./helpers { names, open_link, open_storm, press, put, report, spot }
+import ./helpers { click_and_wait, names, open_link, open_storm, put, report, spot }
 
 with test_tabs
 
@@ -10,7 +10,7 @@ fn refusal(tab: BrowserTab) -> List<Text> { tab.texts(css(".refusal")) }
 
 test "names, habits and wires follow the office as it's built, and a reload keeps it" {
   tab = open_storm(1)
-  for label in ["Inbox", "Build a storm"] { press(tab, label) }
+  for label in ["Inbox", "Build a storm"] { click_and_wait(tab, label) }
   expect tab.address() == empty and tab.count(css(".spot")) == 30 and names(tab) == []
 
   put(tab, "List", [(3, 2)])
@@ -53,9 +53,9 @@ test "Undo takes back each change in turn, and skips a press that changed nothin
 
 test "changes add nothing to the history, and Undo never brings back another office" {
   tab = open_storm(3)
-  for label in ["Inbox", "Build a storm"] { press(tab, label) }
+  for label in ["Inbox", "Build a storm"] { click_and_wait(tab, label) }
   put(tab, "List", [(1, 1), (1, 3), (1, 5)])
-  for label in ["Inbox", "Build a storm"] { press(tab, label) }
+  for label in ["Inbox", "Build a storm"] { click_and_wait(tab, label) }
   expect tab.address() == empty and tab.is_disabled("Undo")
   put(tab, "List", [(5, 1)])
   tab.back()
@@ -76,7 +76,7 @@ test "a fifteenth person and a seventh list are refused, with the reason" {
 
 test "the storm that was left for the editor stops, and its keys do nothing" {
   tab = open_storm(8)
-  for label in ["Write to sales", "Inbox", "Build a storm"] { press(tab, label) }
+  for label in ["Write to sales", "Inbox", "Build a storm"] { click_and_wait(tab, label) }
   tab.press("s")
   wait(1m)
   expect tab.stored_keys(:local) == []
@@ -92,7 +92,7 @@ fn is_at_fault(tab: BrowserTab, row: Int, across: Int) -> Bool {
 
 test "the editor says the first thing that applies, as the first storm is built from nothing" {
   tab = open_storm(5)
-  for label in ["Inbox", "Build a storm"] { press(tab, label) }
+  for label in ["Inbox", "Build a storm"] { click_and_wait(tab, label) }
   expect status(tab) == "Nobody has just written."
   put(tab, "List", [(2, 2)])
   expect status(tab) == "Everyone needs a list, and every list needs someone."
@@ -211,7 +211,7 @@ test "a full subject takes no more at its start, but a paste that replaces it is
 test "a copy is of the storm as it began, and has room for one more person" {
   set_time_limit(2m)
   tab = open_storm(12)
-  for label in ["Remove Gary from legal", "Edit a copy"] { press(tab, label) }
+  for label in ["Remove Gary from legal", "Edit a copy"] { click_and_wait(tab, label) }
   expect names(tab).size == 13 and tab.count(css(".hub")) == 6 and tab.is_disabled("Undo")
   expect tab.name_of(spot(2, 4)) == "Row 2, spot 4: Gary, answers anything, on sales and legal"
   expect tab.value("Subject") == "FOUND IT" and status(tab) == "Par 4"
@@ -228,7 +228,7 @@ test "a copy of any storm has its people, subject and par" {
   tab = open_storm(each(1..=21))
   (people, subject) = (names(tab), tab.texts(css("aside h2"))[0])
   par = tab.texts(css("aside dd"))[1]
-  press(tab, "Edit a copy")
+  click_and_wait(tab, "Edit a copy")
   expect names(tab) == people and "RE: {tab.value("Subject")}" == subject
   expect status(tab) == "Par {par}"
 }

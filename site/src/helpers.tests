@@ -8,7 +8,7 @@ pub fn open_storm(number: Int) -> BrowserTab {
 }
 
 // Clicks, and waits for any mail to land.
-pub fn press(tab: BrowserTab, label: Str) {
+pub fn click_and_wait(tab: BrowserTab, label: Str) {
   tab.click(label)
   wait(1s)
 }

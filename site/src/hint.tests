@@ -1,5 +1,5 @@
 import test_tabs { css, wait }
-import ./helpers { open_storm, press, report }
+import ./helpers { click_and_wait, open_storm, report }
 import ./story
 
 with test_tabs
@@ -22,13 +22,13 @@ test "following the hints wins every storm of the story at par" {
     }
 
     expect report(tab)[0] == "Total silence, in {puzzle.par.with_noun("move", "moves")}."
-    press(tab, "Next storm")
+    click_and_wait(tab, "Next storm")
   }
 }
 
 test "a hint counts the moves already made, and goes when the game changes" {
   tab = open_storm(1)
-  press(tab, "Remove Ana from kitchen")
+  click_and_wait(tab, "Remove Ana from kitchen")
   tab.click("Hint")
   expect report(tab)
     == ["Remove Gary from kitchen.", "That leads to silence in 2 moves in all. Par is 1."]
@@ -38,7 +38,7 @@ test "a hint counts the moves already made, and goes when the game changes" {
 
 test "a hint admits when it has found nothing" {
   tab = open_storm(12)
-  press(tab, "Write to kitchen")
+  click_and_wait(tab, "Write to kitchen")
   tab.click("Hint")
   expect report(tab)[0] == "Try Undo or Restart."
 }
@@ -49,7 +49,7 @@ test "a hint looks as far ahead as par, and otherwise says how far it looked" {
   tab.click("Hint")
   expect report(tab) == ["Write to sales.", "That leads to silence in 4 moves in all. Par is 4."]
   expect tab.attribute(css(".hinted"), "aria-label") == "Write to sales"
-  press(tab, "Write to kitchen")
+  click_and_wait(tab, "Write to kitchen")
   tab.click("Hint")
   expect report(tab)
     == ["Try Undo or Restart.", "From here it would take more than 3 further moves."]

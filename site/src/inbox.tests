@@ -1,6 +1,6 @@
 import clock { FakeClock }
 import test_tabs { BrowserTab, becomes_true, css, open_blank_tab, open_tab, wait }
-import ./helpers { open_storm, press, report, shown_best }
+import ./helpers { click_and_wait, open_storm, report, shown_best }
 
 with test_tabs
 
@@ -8,9 +8,9 @@ fn title(tab: BrowserTab) -> Text { tab.texts(css(".advice b"))[0] }
 
 test "a win leads on to the next storm, where a later visit begins" {
   tab = open_storm(1)
-  press(tab, "Write to kitchen")
+  click_and_wait(tab, "Write to kitchen")
   expect report(tab)[1] == "That's par. It can't be done in fewer."
-  press(tab, "Next storm")
+  click_and_wait(tab, "Next storm")
   expect title(tab) == "Storm 2" and tab.is_disabled("Undo")
   tab.back()
   expect title(tab) == "Storm 1"
@@ -21,13 +21,16 @@ test "a win leads on to the next storm, where a later visit begins" {
 
 test "the inbox shows the best win, even one that came while the player was away" {
   tab = open_storm(1)
-  for label in ["Remove Gary from kitchen", "Restart"] { press(tab, label) }
-  for label in ["Remove Ana from kitchen", "Remove Gary from kitchen"] { press(tab, label) }
+  for label in ["Remove Gary from kitchen", "Restart"] { click_and_wait(tab, label) }
+  for label in ["Remove Ana from kitchen", "Remove Gary from kitchen"] {
+    click_and_wait(tab, label)
+  }
+
   expect tab.attribute(css(".stamp .mugs"), "aria-label") == "2 of 3 mugs"
   expect report(tab)[1] == "Peace at last, though it can be done in 1."
 
   tab.visit("/?storm=3")
-  press(tab, "Write to kitchen")
+  click_and_wait(tab, "Write to kitchen")
   tab.click("Step away")
   if each(true, false) { tab.click("Skip ahead") } else { wait(10s) }
   tab.reload()
@@ -70,7 +73,7 @@ test "each random storm is a new one, and its address opens it for someone else"
   var addresses = Set<Text>()
   for _ in 0..3 {
     tab.click("Inbox")
-    press(tab, "A random storm")
+    click_and_wait(tab, "A random storm")
     addresses.add(tab.address())
   }
 
@@ -102,13 +105,19 @@ test "today's storm shows its result once it's won, and only on its own day"
   tab = open_storm(1)
   tab.click("Inbox")
   expect tab.texts(css(".today")) == ["Today's storm"] and tab.count(css(".today .mugs")) == 0
-  press(tab, "Today's storm")
+  click_and_wait(tab, "Today's storm")
   expect title(tab) == "Storm 20270109"
-  for label in ["Write to design", "Write to sales", "Remove Pam from sales"] { press(tab, label) }
+  for label in ["Write to design", "Write to sales", "Remove Pam from sales"] {
+    click_and_wait(tab, label)
+  }
+
   expect report(tab)[0] == "Total silence, in 3 moves." and shown_best(tab) == "3"
   expect look_at_today(tab) == (["best 3, par 2"], 2) and tab.texts(css(".waiting")) == ["12"]
 
-  for label in ["Restart", "Write to design", "Remove Pam from sales"] { press(tab, label) }
+  for label in ["Restart", "Write to design", "Remove Pam from sales"] {
+    click_and_wait(tab, label)
+  }
+
   for label in ["Step away", "Inbox"] { tab.click(label) }
   expect becomes_true(10s, () => shown_best(tab) != "3" or todays_result(tab).1 != 2)
   expect report(tab)[0] == "Total silence, in 2 moves." and shown_best(tab) == "2"

@@ -1,5 +1,5 @@
 import test_tabs { css }
-import ./helpers { open_link, press }
+import ./helpers { click_and_wait, open_link }
 
 test "a damaged link says so, shows no office, and offers the Inbox" with test_tabs {
   set_time_limit(2m)
@@ -22,6 +22,6 @@ test "a damaged link says so, shows no office, and offers the Inbox" with test_t
   tab = open_link(query)
   expect tab.is_visible("This link is damaged.") and tab.address() == "/?{query}"
   expect tab.count(css(".person, .hub, .spot, .advice, aside")) == 0
-  for target in ["Open the Inbox", css("a[href='?storm=2']")] { press(tab, target) }
+  for target in ["Open the Inbox", css("a[href='?storm=2']")] { click_and_wait(tab, target) }
   expect tab.texts(css(".advice b")) == ["Storm 2"]
 }

@@ -1,6 +1,6 @@
 // The names of a built office's people, on the page.
 import test_tabs { BrowserTab, css, wait }
-import ./helpers { name_field, names, open_link, press, put, report, shown_best, spot }
+import ./helpers { click_and_wait, name_field, names, open_link, put, report, shown_best, spot }
 
 with test_tabs
 
@@ -17,11 +17,11 @@ fn visit(tab: BrowserTab, query: Str) {
 test "a link's names are in its hints, forecasts and thread, and its best belongs to its marks" {
   tab = open_link("office={yogurt}&names=-Jo--Priya")
   expect tab.texts(css(".typing .name")) == ["Ana", "Jo", "Raj"]
-  for label in ["Write to sales", "Hint"] { press(tab, label) }
+  for label in ["Write to sales", "Hint"] { click_and_wait(tab, label) }
   expect report(tab)[0] == "Remove Priya from kitchen."
   tab.hover("Remove Priya from kitchen")
   expect report(tab)[0] == "Remove Priya from kitchen?"
-  press(tab, "Remove Priya from kitchen")
+  click_and_wait(tab, "Remove Priya from kitchen")
   expect tab.is_visible("You removed Priya from kitchen.")
   expect report(tab)[0] == "Total silence, in 2 moves." and shown_best(tab) == "2"
 
@@ -39,7 +39,7 @@ test "a name is plain text, and two people may share one" {
 
 test "the editor has a link's names, from Edit a copy or for want of a par" {
   tab = open_link("office={cake}&subject=Cake&names=-Jo")
-  press(tab, "Edit a copy")
+  click_and_wait(tab, "Edit a copy")
   expect tab.address() == "/?build={cake}&subject=Cake&names=-Jo"
   expect cast(tab) == "Gary Jo Ben Mei Omar Ines"
   expect tab.name_of(spot(1, 3)) == "Row 1, spot 3: Jo, answers exactly one, on kitchen"
@@ -52,16 +52,16 @@ test "the editor has a link's names, from Edit a copy or for want of a par" {
 test "names don't change what people say, and don't follow the player to a numbered storm" {
   usual = open_link("office={yogurt}")
   tab = open_link("office={yogurt}&names=Gary-Jo-Gary-Gary")
-  for each_tab in [usual, tab] { press(each_tab, "Write to sales") }
+  for each_tab in [usual, tab] { click_and_wait(each_tab, "Write to sales") }
   expect tab.texts(css("article p")) == usual.texts(css("article p"))
 
-  for label in ["Inbox", css("a[href='?storm=1']")] { press(tab, label) }
+  for label in ["Inbox", css("a[href='?storm=1']")] { click_and_wait(tab, label) }
   expect cast(tab) == "Gary Ana Ben Mei Omar Ines"
 }
 
 test "names stay with their people as others come and go, and Undo brings back an erased one" {
   tab = open_link("office={yogurt}&names=-Jo--Priya")
-  press(tab, "Edit a copy")
+  click_and_wait(tab, "Edit a copy")
   put(tab, "Erase", [(1, 1)])
   expect cast(tab) == "Jo Ana Priya Raj Ben Deb Mei Omar"
   expect tab.address().ends_with("&names=Jo--Priya")
@@ -83,7 +83,7 @@ test "names that are typed are in the link and survive a reload, but aren't step
   tab.type(name_field(2, 1), " Priya ")
   expect cast(tab) == "Ana Jo Ben Priya Raj Mei Deb Omar Ines"
   expect report(tab)[0] == "Par 2" and tab.is_disabled("Undo")
-  press(tab, "Copy link")
+  click_and_wait(tab, "Copy link")
   expect (tab.copied() else "").ends_with("/?office={yogurt}&names=-Jo--Priya")
   if each(true, false) { tab.reload() }
   expect cast(tab) == "Ana Jo Ben Priya Raj Mei Deb Omar Ines"
@@ -153,7 +153,7 @@ test "someone who has been named is never called by their usual name" {
   (query, name, other) = each(("", "Pam", "Priya"), ("&names=---Priya", "Priya", "Pam"))
   tab = open_link("build={yogurt}{query}")
   for label in ["Copy link", "Play", "Write to sales", "Hint", "Remove {name} from kitchen"] {
-    press(tab, label)
+    click_and_wait(tab, label)
     expect mentions(tab, name) and not mentions(tab, other)
   }
 }
@@ -167,7 +167,7 @@ test "the fullest office keeps the longest subject and names, however fast they'
     tab.type(css(".names label:nth-of-type({person + 1}) input"), name)
   }
 
-  press(tab, "Play")
+  click_and_wait(tab, "Play")
   tab.reload()
   wait(3s)
   expect names(tab) == typed and tab.texts(css("aside dd"))[1] == "4"

@@ -1,7 +1,7 @@
 import crc
 import test_tabs { css, open_blank_tab, wait }
 import ./game { Game }
-import ./helpers { open_storm, press, report }
+import ./helpers { click_and_wait, open_storm, report }
 import ./office
 
 expect time.Date.parse("2027-01-08").map(day => number_for(day)) == 20270108
@@ -27,18 +27,18 @@ test "the story's last storm leads on to overtime" with test_tabs {
     "Write to design",
     "Remove Chad from payroll",
   ] {
-    press(tab, label)
+    click_and_wait(tab, label)
   }
 
   expect report(tab)[0] == "Total silence, in 4 moves."
-  press(tab, "Next storm")
+  click_and_wait(tab, "Next storm")
   expect tab.texts(css("aside h2")) == ["RE: The mug is missing again"]
 }
 
 test "the inbox opens today's storm, and a random one" with test_tabs {
   tab = open_storm(1)
   tab.click("Inbox")
-  press(tab, each("Today's storm", "A random storm"))
+  click_and_wait(tab, each("Today's storm", "A random storm"))
   expect tab.count(css("dialog")) == 0 and tab.has_text(css(".advice"), "You're on overtime.")
 }
 
@@ -46,7 +46,10 @@ test "the inbox opens today's storm, and a random one" with test_tabs {
 test "storm 13 is the same in a browser as it has always been" with test_tabs {
   tab = open_storm(13)
   puzzle = generate(13)
-  for move in [office.Move.write(2), :remove(7, 3), :write(0)] { press(tab, puzzle.describe(move)) }
+  for move in [office.Move.write(2), :remove(7, 3), :write(0)] {
+    click_and_wait(tab, puzzle.describe(move))
+  }
+
   if tab.is_visible("Step away") {
     tab.click("Step away")
     wait(1m)

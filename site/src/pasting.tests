@@ -1,5 +1,5 @@
 // What a name or a subject becomes when there's too much for its field.
-import test_tabs { BrowserTab }
+import test_tabs
 import ./helpers { name_field, names, open_link }
 
 with test_tabs

@@ -1,6 +1,6 @@
 // What the player gets by pointing at the office.
 import test_tabs { BrowserTab, css, open_tab, role, wait }
-import ./helpers { name_field, names, open_link, open_storm, press, report }
+import ./helpers { click_and_wait, name_field, names, open_link, open_storm, report }
 
 with test_tabs
 
@@ -178,9 +178,9 @@ test "a tooltip agrees with the board at every moment, however its person change
     :win_calms_down => tab.click("Write to kitchen")
     :forecast_shows => {}
     :back_renames => {
-      press(tab, "Edit a copy")
+      click_and_wait(tab, "Edit a copy")
       tab.type(name_field(2, 1), "Di")
-      press(tab, "Play")
+      click_and_wait(tab, "Play")
 
       // The pointer has been left on Step away, which has a tooltip of its own.
       tab.hover(css("h1"))

@@ -1,6 +1,6 @@
 import random
 import test_tabs { BrowserTab, css, wait }
-import ./helpers { open_storm, press, report, shown_best }
+import ./helpers { click_and_wait, open_storm, report, shown_best }
 import ./model { Model }
 import ./office { Move }
 import ./solver
@@ -19,7 +19,7 @@ fn first_result(tab: BrowserTab) -> Text {
 test "nothing is saved for a storm that's unfinished, or endless" {
   tab = open_storm(1)
   for label in ["Remove Ana from kitchen", "Step away", "Skip ahead"] {
-    press(tab, label)
+    click_and_wait(tab, label)
     expect tab.stored(:local, key) is none
   }
 
@@ -35,7 +35,7 @@ test "a win is saved at once, before its mail has landed" {
 
 test "a win is kept if the player leaves while the storm is still dying down" {
   tab = open_storm(8)
-  for label in ["Write to sales", "Step away"] { press(tab, label) }
+  for label in ["Write to sales", "Step away"] { click_and_wait(tab, label) }
   expect report(tab)[0] == "You're away from your desk."
   tab.reload()
   expect tab.stored(:local, key) == `{"best":[[8,1]]}`
@@ -85,18 +85,18 @@ test "a better win replaces a saved one, and a worse one doesn't" {
     (["Ana", "Gary"][..], 2, 2),
     (["Ana", "Ben", "Gary"][..], 2, 2),
   ] {
-    for name in leavers { press(tab, "Remove {name} from kitchen") }
+    for name in leavers { click_and_wait(tab, "Remove {name} from kitchen") }
     expect tab.attribute(css(".stamp .mugs"), "aria-label") == "{mugs} of 3 mugs"
     expect tab.count(css(".stamp img:not(.missing)")) == mugs
     expect first_result(tab) == "best {best}, par 1" and shown_best(tab) == "{best}"
-    press(tab, "Restart")
+    click_and_wait(tab, "Restart")
   }
 }
 
 test "results from an earlier visit are kept, and a daily storm's goes under its whole number" {
   tab = open_storm(20270301)
   tab.store(:local, key, `{"best":[[1,3],[20270228,2]]}`)
-  for label in ["Write to sales", "Remove Lulu from design"] { press(tab, label) }
+  for label in ["Write to sales", "Remove Lulu from design"] { click_and_wait(tab, label) }
   if tab.is_visible("Step away") {
     for label in ["Step away", "Skip ahead"] { tab.click(label) }
   }
@@ -107,7 +107,7 @@ test "results from an earlier visit are kept, and a daily storm's goes under its
 
 test "tabs that win at the same time keep each other's results" {
   (slow, quick, other) = (open_storm(1), open_storm(1), open_storm(2))
-  press(slow, "Remove Ana from kitchen")
+  click_and_wait(slow, "Remove Ana from kitchen")
   quick.click("Write to kitchen")
   other.click("Remove Gary from kitchen")
   slow.click("Remove Gary from kitchen")
@@ -120,7 +120,7 @@ test "tabs that win at the same time keep each other's results" {
 test "a win doesn't overwrite a result that this tab hasn't heard of" {
   tab = open_storm(1)
   tab.store(:local, key, `{"best":[[2,1]]}`, is_heard: false)
-  press(tab, "Write to kitchen")
+  click_and_wait(tab, "Write to kitchen")
   expect tab.stored(:local, key) == `{"best":[[2,1],[1,1]]}`
 }
 
@@ -150,7 +150,7 @@ test "a save that can't be read shows no best, and is set aside whole by the nex
   tab.store(:local, key, damaged)
   tab.reload()
   expect shown_best(tab) is none and tab.texts(css(".waiting")) == ["12"]
-  press(tab, "Write to kitchen")
+  click_and_wait(tab, "Write to kitchen")
   expect shown_best(tab) == "1" and tab.stored(:local, key) == `{"best":[[1,1]]}`
   expect tab.stored(:local, "{key}.unread") == damaged
 }

@@ -19,7 +19,7 @@ fn open_on_touch_screen(number: Int, width: Int, height: Int) -> BrowserTab {
 }
 
 // The wait also keeps two taps from counting as a double tap, whose second half is dropped.
-fn tap(tab: BrowserTab, label: Str) {
+fn tap_and_wait(tab: BrowserTab, label: Str) {
   tab.tap(label)
   wait(1s)
 }
@@ -31,7 +31,7 @@ fn right_edge(tab: BrowserTab, target: Str) -> F64 {
 
 test "the way back from an endless storm isn't cut off on a phone" {
   tab = open_on_touch_screen(10, each(360, 430), 740)
-  for label in ["Step away", "Skip ahead"] { tap(tab, label) }
+  for label in ["Step away", "Skip ahead"] { tap_and_wait(tab, label) }
   expect right_edge(tab, "Back to your desk") <= right_edge(tab, css(".stage"))
 }
 
@@ -70,7 +70,7 @@ fn set_scene(tab: BrowserTab, scene: Scene) {
   // The last of these is today's storm.
   wins = List.filled_by(11, at => "[{at + 1},12]").join(",") + ",[20270301,12]"
   tab.store(:local, "please-stop-replying.scores", `{"best":[` + wins + "]}")
-  for label in labels { tap(tab, label) }
+  for label in labels { tap_and_wait(tab, label) }
   expect tab.has_text(css("body"), scene.shows)
 }
 
@@ -108,7 +108,7 @@ test "a narrow screen says all that a wide one does" {
 
 test "on a short phone, the first tap's forecast can be read without scrolling" {
   tab = open_on_touch_screen(1, 375, 553)
-  tap(tab, "Write to kitchen")
+  tap_and_wait(tab, "Write to kitchen")
   words = tab.bounding_box(css(".report p"))
   expect words.y + words.height <= 553.0
 }
@@ -167,7 +167,7 @@ test "the Endless stamp can be seen, and covers nobody in the largest office" {
   set_time_limit(2m)
   (width, height) = each((375, 667), (320, 568), (844, 390), (1280, 800))
   tab = open_on_touch_screen(12, width, height)
-  for label in ["Step away", "Skip ahead"] { tap(tab, label) }
+  for label in ["Step away", "Skip ahead"] { tap_and_wait(tab, label) }
   expect tab.is_visible("Round 5 is exactly the same as round 3.")
   stamp = tab.bounding_box(css(".stamp", text: "Endless"))
   expect is_on_screen(stamp, height) and people_and_lists(tab).size == 13 + 6
@@ -198,7 +198,7 @@ test "the Endless stamp shows, and hides and moves nothing, in any office and at
     offices.push(tab.bounding_box(css(".board")))
   }
 
-  for label in ["Step away", "Skip ahead"] { tap(tab, label) }
+  for label in ["Step away", "Skip ahead"] { tap_and_wait(tab, label) }
   var faults = List<Text>()
   for at, (width, height) in sizes {
     tab.resize(width, height)
@@ -234,7 +234,7 @@ test "nothing of the editor, a custom storm or a damaged link is cut off, at any
   ]
   (query, labels) = each(scenes)
   tab = visit_on_touch_screen("{query}&subject={"W".repeat(60)}", 390, 740)
-  for label in labels { tap(tab, label) }
+  for label in labels { tap_and_wait(tab, label) }
   var faults = List<Text>()
   for (width, height) in widths.map(width => (width, 740)) + short_screens {
     tab.resize(width, height)
@@ -257,7 +257,7 @@ test "nothing of the editor, a custom storm or a damaged link is cut off, at any
 test "an office can be built and played by touch, on the narrowest phone" {
   set_time_limit(2m)
   tab = open_on_touch_screen(1, 320, 568)
-  for label in ["Inbox", "Build a storm"] { tap(tab, label) }
+  for label in ["Inbox", "Build a storm"] { tap_and_wait(tab, label) }
   expect tab.bounding_boxes(css(".spot, .tools > *"))
     .all(it => it.width >= 40.0 and it.height >= 40.0)
 
@@ -269,11 +269,11 @@ test "an office can be built and played by touch, on the narrowest phone" {
   for label in [
     spot(5, 6), "Answers anything", spot(4, 6), spot(5, 5), "Has just written", spot(5, 5),
   ] {
-    tap(tab, label)
+    tap_and_wait(tab, label)
   }
 
   expect report(tab)[0] == "Par 1"
-  tap(tab, "Play")
+  tap_and_wait(tab, "Play")
   expect tab.address() == "/?office=xxxxxx-xxxxxx-xxxxxx-xxxxxa-xxxxAm"
 }
 
@@ -331,7 +331,7 @@ test "a hint or a forecast that has a wide name fits the bar, at any size" {
   query = "office=omamox-Aaoaxx-xxmxxx-xooxxx-xxxxxx&names=---{name.percent_encode()}"
   tab = visit_on_touch_screen(query, 390, 740)
   for label in each(["Remove {name} from kitchen"], ["Write to sales", "Write to sales", "Hint"]) {
-    tap(tab, label)
+    tap_and_wait(tab, label)
   }
 
   expect report(tab)[0].starts_with("Remove {name} from kitchen")

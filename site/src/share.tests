@@ -1,6 +1,6 @@
-import test_tabs { BrowserTab, css, open_tab, wait }
+import test_tabs { css, open_tab, wait }
 import url
-import ./helpers { name_field, names, open_link, open_storm, press, report, spot }
+import ./helpers { click_and_wait, name_field, names, open_link, open_storm, report, spot }
 
 with test_tabs
 
@@ -20,7 +20,7 @@ test "Copy link works only while a par is shown" {
   for target in ["Answers anything", spot(1, 2)] { tab.click(target) }
   expect report(tab)[0] == "Working out par…" and tab.is_disabled("Copy link")
   wait(1s)
-  press(tab, "Copy link")
+  click_and_wait(tab, "Copy link")
   expect local_part(tab.copied()) == "/?office={marks}" and tab.is_visible("Link copied.")
 }
 
@@ -33,14 +33,14 @@ test "a copied link gives a colleague the same office and subject" {
 
   // A move that has been made isn't part of the link.
   if each(true, false) {
-    for label in ["Play", "Remove Ana from kitchen"] { press(tab, label) }
+    for label in ["Play", "Remove Ana from kitchen"] { click_and_wait(tab, label) }
   }
 
-  press(tab, "Copy link")
+  click_and_wait(tab, "Copy link")
   friend = open_tab(local_part(tab.copied()), browser: "friend")
   wait(1s)
   expect friend.texts(css(".advice b")) == ["Custom storm"] and names(friend) == names(tab)
-  press(friend, "Edit a copy")
+  click_and_wait(friend, "Edit a copy")
   expect friend.value("Subject") == subject and friend.address().starts_with("/?build={marks}&")
 }
 
@@ -52,8 +52,8 @@ test "a copied link gives a colleague the same names, whatever is in them" {
     tab.type(name_field(row, across), typed[at])
   }
 
-  if each(true, false) { press(tab, "Play") }
-  press(tab, "Copy link")
+  if each(true, false) { click_and_wait(tab, "Play") }
+  click_and_wait(tab, "Copy link")
   expect local_part(tab.copied()).contains("&subject=A%26names%3DB&names=Mary%E2%80%91Ann-")
   friend = open_tab(local_part(tab.copied()), browser: "friend")
   wait(1s)
@@ -73,7 +73,7 @@ Refusing is Copier {
 
 test "if the browser won't copy, the link is shown to be copied by hand" with Copier = Refusing {} {
   tab = open_link("{each("build", "office")}={marks}&subject=Hi")
-  press(tab, "Copy link")
+  click_and_wait(tab, "Copy link")
   expect local_part(tab.value("Link")) == "/?office={marks}&subject=Hi" and tab.is_focused("Link")
   expect not tab.is_visible("Link copied.")
   tab.click("Done")

@@ -1,6 +1,6 @@
 import test_tabs { css }
 import ./game { Game }
-import ./helpers { open_storm, press, report }
+import ./helpers { click_and_wait, open_storm, report }
 import ./office { Move, Office }
 import ./solver
 import ./storm { StormId, list_names }
@@ -99,7 +99,7 @@ test "the second storm's advice names the kitchen list" with test_tabs {
 test "the tenth storm's advice doesn't point at the desk between the wings" with test_tabs {
   tab = open_storm(10)
   for label in ["Write to legal", "Remove Raj from payroll", "Step away", "Skip ahead"] {
-    press(tab, label)
+    click_and_wait(tab, label)
   }
 
   expect report(tab)[0] == "Total silence, in 2 moves."

@@ -1,7 +1,7 @@
 // A win is saved at once, but its tab doesn't show it until it's announced or left.
 import sim { always }
 import test_tabs { BrowserTab, css, open_blank_tab, wait }
-import ./helpers { open_storm, press, report, shown_best }
+import ./helpers { click_and_wait, open_storm, report, shown_best }
 
 with test_tabs
 
@@ -20,7 +20,7 @@ fn row(tab: BrowserTab, number: Int) -> (List<Text>, Int) {
 
 test "the Inbox doesn't give the ending away" {
   tab = open_storm(8)
-  for label in ["Write to sales", "Step away"] { press(tab, label) }
+  for label in ["Write to sales", "Step away"] { click_and_wait(tab, label) }
   expect count(tab) == ["12"] and row(tab, 8) == (["par 1"], 0) and shown_best(tab) is none
   tab.click("Skip ahead")
   expect report(tab)[0] == "Total silence, in 1 move."

@@ -1,13 +1,13 @@
 import test_tabs { css }
-import ./helpers { open_storm, press }
+import ./helpers { click_and_wait, open_storm }
 
 with test_tabs
 
 test "the thread and its figures record each round" {
   tab = open_storm(1)
   expect tab.texts(css("aside dd")) == ["0", "1", "1"]
-  press(tab, "Remove Ana from kitchen")
-  press(tab, "Write to kitchen")
+  click_and_wait(tab, "Remove Ana from kitchen")
+  click_and_wait(tab, "Write to kitchen")
   expect tab.texts(css("aside dd")) == ["2", "1", "7"]
   expect tab.texts(css("aside h3"))
     == ["Round 0: 1 reply", "Round 1: 5 replies", "Round 2: 1 reply"]
@@ -16,7 +16,7 @@ test "the thread and its figures record each round" {
     "Gary to kitchen", "Ana to nobody at all", "Ben to kitchen", "Mei to kitchen",
     "Omar to kitchen", "Ines to kitchen", "You to kitchen", "Gary to kitchen",
   ]
-  press(tab, "Undo")
+  click_and_wait(tab, "Undo")
   expect tab.texts(css("aside dd")) == ["1", "1", "6"]
 }
 
