@@ -2,7 +2,7 @@
 // from README.md, on the letters of a link, and calls none of the game's rules.
 import random
 import test_tabs { BrowserTab, css, wait }
-import ./helpers { name_field, names, open_link, report, spot }
+import ./helpers { cake, empty, name_field, names, open_link, report, spot, yogurt }
 import ./model { Model, Staff, Turn, Worker }
 import ./office { Move }
 
@@ -148,9 +148,9 @@ const tools: List<Text> = [
 test "the editor shows what the model does, after each change and each Undo" {
   set_time_limit(3m)
   start = each(
-    "xxxxxx-xxxxxx-xxxxxx-xxxxxx-xxxxxx",
-    "xAoxxx-omoxxx-xooxxx-xxxxxx-xxxxxx",
-    "omamox-Aaoaxx-xxmxxx-xooxxx-xxxxxx",
+    empty,
+    cake,
+    yogurt,
     "xxxxAm-xxxxoa-xxxxmo-xxxxOm-xxxxxa",
     "omomOx-Ooxaxx-omamxx-axaAxx-omamox",
   )
@@ -192,5 +192,5 @@ test "the editor shows what the model does, after each change and each Undo" {
 
 test "nothing goes wrong under random use of the editor, or of a custom storm" {
   set_time_limit(2m)
-  open_link("{each("build", "office")}=omamox-Aaoaxx-xxmxxx-xooxxx-xxxxxx").run_random_steps(60)
+  open_link("{each("build", "office")}={yogurt}").run_random_steps(60)
 }

@@ -1,53 +1,42 @@
 // Playing a storm that someone has built.
 import sim { always }
 import test_tabs { BrowserTab, css, open_tab, wait }
-import ./helpers { click_and_wait, names, open_link, open_storm, put, report, shown_best, spot }
+import ./helpers {
+  cake, click_and_wait, custom_save_key, empty, inbox_count, names, open_link, open_storm, put,
+  report, save_key, shown_best, shown_par, spot, visit, yogurt,
+}
 
 with test_tabs
 
-const key = "please-stop-replying.scores"
-const custom_key = "please-stop-replying.custom-scores"
-
-// This has the first storm's floor.
-const mug = "office=xAoxxx-omoxxx-xooxxx-xxxxxx-xxxxxx"
-const yogurt = "office=omamox-Aaoaxx-xxmxxx-xooxxx-xxxxxx"
-
 fn heading(tab: BrowserTab) -> List<Text> { tab.texts(css(".advice b, aside h2")) }
-
-fn shown_par(tab: BrowserTab) -> Text { tab.texts(css("aside dd"))[1] }
-
-fn visit(tab: BrowserTab, query: Str) {
-  tab.visit("/?{query}")
-  wait(1s)
-}
 
 test "a custom win is saved under its marks, and counts for no numbered storm" {
   earlier = `{"best":[[1,3],[20270228,2]]}`
   tab = open_storm(5)
-  tab.store(:local, key, earlier)
-  visit(tab, mug)
+  tab.store(:local, save_key, earlier)
+  visit(tab, "office={cake}")
   expect shown_best(tab) is none
   click_and_wait(tab, "Write to kitchen")
   expect report(tab)[0] == "Total silence, in 1 move." and shown_best(tab) == "1"
-  expect tab.stored(:local, key) == earlier
-  expect tab.stored(:local, custom_key) == `{"best":{"xAoxxx-omoxxx-xooxxx-xxxxxx-xxxxxx":1}}`
+  expect tab.stored(:local, save_key) == earlier
+  expect tab.stored(:local, custom_save_key) == `{"best":{"xAoxxx-omoxxx-xooxxx-xxxxxx-xxxxxx":1}}`
 
   // The last has the same office, one spot to the right.
   bests: List<(Text, Text?)> = [
-    (mug, "1"),
+    ("office={cake}", "1"),
     ("storm=1", "3"),
     ("storm=20270228", "2"),
-    (yogurt, none),
+    ("office={yogurt}", none),
     ("office=xxAoxx-xomoxx-xxooxx-xxxxxx-xxxxxx", none),
   ]
   for (query, best) in bests {
     visit(tab, query)
-    expect shown_best(tab) == best and tab.texts(css(".waiting")) == ["11"]
+    expect shown_best(tab) == best and inbox_count(tab) == ["11"]
   }
 }
 
 test "a link's storm plays by the old rules, and its best belongs to its marks alone" {
-  tab = open_link("{yogurt}&subject=Who%20ate%20my%20%3Cb%3Eyogurt%3C%2Fb%3E%20%26%20why%3F")
+  tab = open_link("office={yogurt}&subject=Who%20ate%20my%20%3Cb%3Eyogurt%3C%2Fb%3E%20%26%20why%3F")
   expect heading(tab) == ["Custom storm", "RE: Who ate my <b>yogurt</b> & why?"]
   expect shown_par(tab) == "2" and tab.texts(css(".typing .name")) == ["Ana", "Gary", "Raj"]
   for label in ["Step away", "Skip ahead"] { click_and_wait(tab, label) }
@@ -59,7 +48,7 @@ test "a link's storm plays by the old rules, and its best belongs to its marks a
   expect tab.attribute(css(".stamp .mugs"), "aria-label") == "3 of 3 mugs"
   expect tab.is_focused("Edit a copy")
 
-  visit(tab, yogurt + each("", "&subject=", "&subject=%20%C2%A0"))
+  visit(tab, "office={yogurt}" + each("", "&subject=", "&subject=%20%C2%A0"))
   expect heading(tab) == ["Custom storm", "RE: (no subject)"] and shown_best(tab) == "2"
 
   click_and_wait(tab, "Edit a copy")
@@ -76,7 +65,7 @@ test "a link's storm plays by the old rules, and its best belongs to its marks a
 }
 
 test "a link shows no storm until its par is known" {
-  tab = open_tab("/?{mug}")
+  tab = open_tab("/?office={cake}")
   expect tab.is_visible("Working out par…") and tab.count(css(".person")) == 0
   for pressed in ["s", "h", "r"] { tab.press(pressed) }
   wait(1s)
@@ -86,7 +75,7 @@ test "a link shows no storm until its par is known" {
 test "a link without a par opens in the editor, which says why, and Back leaves it" {
   (marks, reason) = each(
     ("xAoxxx-omoxxx-xooxxx-xxxxxx-xxxxxm", "Everyone needs a list, and every list needs someone."),
-    ("xxxxxx-xxxxxx-xxxxxx-xxxxxx-xxxxxx", "Nobody has just written."),
+    (empty, "Nobody has just written."),
     ("xOoxxx-omoxxx-xooxxx-xxxxxx-xxxxxx", "This dies down by itself."),
     ("AmaAma-xxxxxx-AmaAma-xxxxxx-Amaxxx", "This takes more than 4 moves."),
   )
@@ -117,7 +106,7 @@ test "a custom win is saved at once, and held back until it's announced or left"
   set_time_limit(2m)
   tab = open_link(slow)
   for label in ["Write to sales", "Step away"] { tab.click(label) }
-  expect tab.stored(:local, custom_key) is not none and shown_best(tab) is none
+  expect tab.stored(:local, custom_save_key) is not none and shown_best(tab) is none
   if each(true, false) {
     always(() => (shown_best(tab) == "1") == (tab.count(css(".won")) == 1), () => wait(20s))
   } else {
@@ -128,7 +117,7 @@ test "a custom win is saved at once, and held back until it's announced or left"
 }
 
 test "tabs that win custom and numbered storms at the same time keep each other's results" {
-  (first, second, numbered) = (open_link(mug), open_link(slow), open_storm(1))
+  (first, second, numbered) = (open_link("office={cake}"), open_link(slow), open_storm(1))
   second.click("Write to sales")
   numbered.click("Remove Ana from kitchen")
   first.click("Write to kitchen")
@@ -136,26 +125,26 @@ test "tabs that win custom and numbered storms at the same time keep each other'
   numbered.click("Remove Gary from kitchen")
   wait(1s)
   expect [first, second, numbered].map(tab => shown_best(tab) else "none") == ["1", "none", "2"]
-  expect first.stored(:local, key) == `{"best":[[1,2]]}`
-  expect first.stored(:local, custom_key)
+  expect first.stored(:local, save_key) == `{"best":[[1,2]]}`
+  expect first.stored(:local, custom_save_key)
     == `{"best":{"xAoxxx-omoxxx-xooxxx-xxxxxx-xxxxxx":1,"xmamxx-aOooxx-xOmaxx-oOoOxx-xmamxx":1}}`
 }
 
 test "leaving an ending for the editor shows its win" {
   tab = open_storm(8)
   for label in ["Write to sales", "Step away"] { tab.click(label) }
-  expect tab.texts(css(".waiting")) == ["12"]
+  expect inbox_count(tab) == ["12"]
   tab.click("Edit a copy")
-  expect tab.texts(css(".waiting")) == ["11"]
+  expect inbox_count(tab) == ["11"]
 }
 
 test "a custom save that can't be read is set aside, and costs no numbered result" {
   tab = open_storm(1)
-  tab.store(:local, key, `{"best":[[1,3]]}`)
-  tab.store(:local, custom_key, "mug")
-  visit(tab, mug)
-  expect shown_best(tab) is none and tab.texts(css(".waiting")) == ["11"]
+  tab.store(:local, save_key, `{"best":[[1,3]]}`)
+  tab.store(:local, custom_save_key, "mug")
+  visit(tab, "office={cake}")
+  expect shown_best(tab) is none and inbox_count(tab) == ["11"]
   click_and_wait(tab, "Write to kitchen")
-  expect shown_best(tab) == "1" and tab.stored(:local, "{custom_key}.unread") == "mug"
-  expect tab.stored(:local, key) == `{"best":[[1,3]]}`
+  expect shown_best(tab) == "1" and tab.stored(:local, "{custom_save_key}.unread") == "mug"
+  expect tab.stored(:local, save_key) == `{"best":[[1,3]]}`
 }

@@ -1,17 +1,17 @@
 import sim { always }
 import test_tabs { BrowserTab, css, open_tab, wait }
-import ./helpers { click_and_wait, names, open_link, open_storm, put, report, spot }
+import ./helpers {
+  click_and_wait, empty, names, open_link, open_storm, put, report, shown_par, spot, yogurt,
+}
 
 with test_tabs
-
-const empty = "/?build=xxxxxx-xxxxxx-xxxxxx-xxxxxx-xxxxxx"
 
 fn refusal(tab: BrowserTab) -> List<Text> { tab.texts(css(".refusal")) }
 
 test "names, habits and wires follow the office as it's built, and a reload keeps it" {
   tab = open_storm(1)
   for label in ["Inbox", "Build a storm"] { click_and_wait(tab, label) }
-  expect tab.address() == empty and tab.count(css(".spot")) == 30 and names(tab) == []
+  expect tab.address() == "/?build={empty}" and tab.count(css(".spot")) == 30 and names(tab) == []
 
   put(tab, "List", [(3, 2)])
   put(tab, "Answers exactly one", [(3, 3)])
@@ -32,7 +32,7 @@ test "names, habits and wires follow the office as it's built, and a reload keep
 }
 
 test "Undo takes back each change in turn, and skips a press that changed nothing" {
-  tab = open_link(empty[2..])
+  tab = open_link("build={empty}")
   var addresses = List<Text>()
   for tool in ["List", "Answers anything", "Has just written", "Answers exactly one", "Erase"] {
     addresses.push(tab.address())
@@ -56,7 +56,7 @@ test "changes add nothing to the history, and Undo never brings back another off
   for label in ["Inbox", "Build a storm"] { click_and_wait(tab, label) }
   put(tab, "List", [(1, 1), (1, 3), (1, 5)])
   for label in ["Inbox", "Build a storm"] { click_and_wait(tab, label) }
-  expect tab.address() == empty and tab.is_disabled("Undo")
+  expect tab.address() == "/?build={empty}" and tab.is_disabled("Undo")
   put(tab, "List", [(5, 1)])
   tab.back()
   expect tab.texts(css(".hub")) == ["kitchen", "sales", "design"] and tab.is_disabled("Undo")
@@ -112,12 +112,13 @@ test "the editor says the first thing that applies, as the first storm is built 
   expect tab.count(css(".fault")) == 1 and is_at_fault(tab, 1, 1)
 }
 
-const fullest = "/?build=xoaaax-amamox-maAmax-amamax-xaxxxx"
+// This is as full as an office can be, and no four moves end its storm.
+const too_hard = "xoaaax-amamox-maAmax-amamax-xaxxxx"
 
 // A test's worker takes no real time, so this doesn't time the search.
 test "the fullest office takes more than four moves" {
   set_time_limit(2m)
-  tab = open_tab(fullest)
+  tab = open_tab("/?build={too_hard}")
   expect status(tab) == "Working out par…"
   wait(3s)
   expect status(tab) == "This takes more than 4 moves."
@@ -125,13 +126,13 @@ test "the fullest office takes more than four moves" {
 
 test "a search that's overtaken by a change is never heard from" {
   set_time_limit(2m)
-  tab = open_tab(fullest)
+  tab = open_tab("/?build={too_hard}")
   for target in ["Has just written", spot(3, 3)] { tab.click(target) }
   always(() => status(tab) == "Nobody has just written.", () => wait(5s))
 }
 
 test "the last office's par goes at once, and isn't shown for the next" {
-  tab = open_link("build=omamox-Aaoaxx-xxmxxx-xooxxx-xxxxxx")
+  tab = open_link("build={yogurt}")
   expect status(tab) == "Par 2"
   for target in ["Answers anything", spot(4, 3)] { tab.click(target) }
   expect status(tab) == "Working out par…" and tab.is_disabled("Play")
@@ -141,7 +142,7 @@ test "the last office's par goes at once, and isn't shown for the next" {
 }
 
 test "an office can be built by the keys alone" {
-  tab = open_link(empty[2..])
+  tab = open_link("build={empty}")
   tab.focus("Inbox")
 
   // Some of these arrows are at an edge, where they do nothing.
@@ -175,7 +176,7 @@ test "a held key changes a spot once" {
 }
 
 test "the subject is kept by a reload and by Undo, and typing it presses no shortcut" {
-  tab = open_link(empty[2..])
+  tab = open_link("build={empty}")
   put(tab, "List", [(1, 1), (1, 2)])
   subject = " 2 zebras + I: 100% <b>sure</b>? #1 & build=x é🦓 "
   tab.type("Subject", subject)
@@ -187,7 +188,7 @@ test "the subject is kept by a reload and by Undo, and typing it presses no shor
 
 test "the subject stops at sixty characters, however many bytes each is" {
   letter = each("e", "🦓")
-  tab = open_link(empty[2..])
+  tab = open_link("build={empty}")
   if each(true, false) {
     tab.type("Subject", letter.repeat(62))
   } else {
@@ -200,7 +201,7 @@ test "the subject stops at sixty characters, however many bytes each is" {
 }
 
 test "a full subject takes no more at its start, but a paste that replaces it is cut to fit" {
-  tab = open_link("{empty[2..]}&subject={"e".repeat(60)}")
+  tab = open_link("build={empty}&subject={"e".repeat(60)}")
   for key in ["home", "x"] { tab.press_in("Subject", key) }
   expect tab.value("Subject") == "e".repeat(60)
   tab.press("ctrl+a")
@@ -227,7 +228,7 @@ test "a copy of any storm has its people, subject and par" {
   set_time_limit(3m)
   tab = open_storm(each(1..=21))
   (people, subject) = (names(tab), tab.texts(css("aside h2"))[0])
-  par = tab.texts(css("aside dd"))[1]
+  par = shown_par(tab)
   click_and_wait(tab, "Edit a copy")
   expect names(tab) == people and "RE: {tab.value("Subject")}" == subject
   expect status(tab) == "Par {par}"

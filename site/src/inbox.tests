@@ -1,22 +1,22 @@
 import clock { FakeClock }
 import test_tabs { BrowserTab, becomes_true, css, open_blank_tab, open_tab, wait }
-import ./helpers { click_and_wait, open_storm, report, shown_best }
+import ./helpers {
+  click_and_wait, inbox_count, open_storm, report, save_key, shown_best, shown_title,
+}
 
 with test_tabs
-
-fn title(tab: BrowserTab) -> Text { tab.texts(css(".advice b"))[0] }
 
 test "a win leads on to the next storm, where a later visit begins" {
   tab = open_storm(1)
   click_and_wait(tab, "Write to kitchen")
   expect report(tab)[1] == "That's par. It can't be done in fewer."
   click_and_wait(tab, "Next storm")
-  expect title(tab) == "Storm 2" and tab.is_disabled("Undo")
+  expect shown_title(tab) == "Storm 2" and tab.is_disabled("Undo")
   tab.back()
-  expect title(tab) == "Storm 1"
+  expect shown_title(tab) == "Storm 1"
 
   later = open_tab("/")
-  expect title(later) == "Storm 2" and later.texts(css(".waiting")) == ["11"]
+  expect shown_title(later) == "Storm 2" and inbox_count(later) == ["11"]
 }
 
 test "the inbox shows the best win, even one that came while the player was away" {
@@ -46,26 +46,26 @@ test "choosing a storm while another runs starts it afresh" {
   tab.click("Inbox")
   tab.click(css("a[href='?storm=2']"))
   wait(1m)
-  expect title(tab) == "Storm 2" and tab.count(css("dialog")) == 0
+  expect shown_title(tab) == "Storm 2" and tab.count(css("dialog")) == 0
   expect tab.texts(css("aside h3")) == ["Round 0: 1 reply"]
 }
 
 test "a bad address or a damaged save leads to the first storm" {
   tab = open_storm(5)
-  tab.store(:local, "please-stop-replying.scores", "mug")
+  tab.store(:local, save_key, "mug")
   tab.visit("/?storm={each("0", "-3", "mug", "999999999999")}")
-  expect title(tab) == "Storm 1"
+  expect shown_title(tab) == "Storm 1"
 }
 
 test "each result in the inbox is judged against its own storm's par" {
   tab = open_storm(1)
-  tab.store(:local, "please-stop-replying.scores", `{"best":[[1,4],[9,4],[11,6],[12,4]]}`)
+  tab.store(:local, save_key, `{"best":[[1,4],[9,4],[11,6],[12,4]]}`)
   tab.click("Inbox")
   expect tab.texts(css("dialog li small"))[8..]
     == ["best 4, par 3", "par 2", "best 6, par 3", "best 4, par 4"]
   mugs = List.filled_by(12, at => tab.count(css("dialog li:nth-child({at + 1}) img:not(.missing)")))
   expect mugs == [1, 0, 0, 0, 0, 0, 0, 0, 2, 0, 1, 3]
-  expect tab.texts(css(".waiting")) == ["8"]
+  expect inbox_count(tab) == ["8"]
 }
 
 test "each random storm is a new one, and its address opens it for someone else" {
@@ -83,7 +83,8 @@ test "each random storm is a new one, and its address opens it for someone else"
   tab.hover(css("h1"))
   friend = open_tab(tab.address(), browser: "friend")
   wait(1s)
-  expect title(friend) == title(tab) and friend.texts(css(".person")) == tab.texts(css(".person"))
+  expect shown_title(friend) == shown_title(tab)
+    and friend.texts(css(".person")) == tab.texts(css(".person"))
 }
 
 // What the open Inbox says with the button for today's storm, and how many mugs it has there.
@@ -106,13 +107,13 @@ test "today's storm shows its result once it's won, and only on its own day"
   tab.click("Inbox")
   expect tab.texts(css(".today")) == ["Today's storm"] and tab.count(css(".today .mugs")) == 0
   click_and_wait(tab, "Today's storm")
-  expect title(tab) == "Storm 20270109"
+  expect shown_title(tab) == "Storm 20270109"
   for label in ["Write to design", "Write to sales", "Remove Pam from sales"] {
     click_and_wait(tab, label)
   }
 
   expect report(tab)[0] == "Total silence, in 3 moves." and shown_best(tab) == "3"
-  expect look_at_today(tab) == (["best 3, par 2"], 2) and tab.texts(css(".waiting")) == ["12"]
+  expect look_at_today(tab) == (["best 3, par 2"], 2) and inbox_count(tab) == ["12"]
 
   for label in ["Restart", "Write to design", "Remove Pam from sales"] {
     click_and_wait(tab, label)
@@ -135,12 +136,12 @@ test "today's result follows the device's date, even while the Inbox is open" {
   // The test's clock starts at 23:00 on 28 February there, when it's 1 March in UTC.
   tab = open_blank_tab()
   tab.set_time_zone("Pacific/Honolulu")
-  tab.store(:local, "please-stop-replying.scores", `{"best":[[20270228,9],[20270301,2]]}`)
+  tab.store(:local, save_key, `{"best":[[20270228,9],[20270301,2]]}`)
   tab.visit("/")
   tab.click("Inbox")
   expect todays_result(tab) == (["best 9, par 2"], 1)
   wait(1h)
   expect todays_result(tab) == (["best 2, par 2"], 3)
   tab.click("Today's storm")
-  expect title(tab) == "Storm 20270301" and shown_best(tab) == "2"
+  expect shown_title(tab) == "Storm 20270301" and shown_best(tab) == "2"
 }

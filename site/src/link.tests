@@ -1,5 +1,5 @@
 import test_tabs { css }
-import ./helpers { click_and_wait, open_link }
+import ./helpers { cake, click_and_wait, empty, open_link }
 
 test "a damaged link says so, shows no office, and offers the Inbox" with test_tabs {
   set_time_limit(2m)
@@ -7,17 +7,17 @@ test "a damaged link says so, shows no office, and offers the Inbox" with test_t
     "office=xAoxxx-omoxxx-xooxxx-xxxxxx-xxxxx",
     "office=xAoxxx-omoxxx-xooxxx-xxxxxx-xxxxxz",
     "office=AmaAma-xxxxxx-AmaAma-mxxxxx-AmaAma",
-    "office=xAoxxx-omoxxx-xooxxx-xxxxxx-xxxxxx&subject={"e".repeat(61)}",
+    "office={cake}&subject={"e".repeat(61)}",
     "office",
-    "office=%E0%A4%&build=xAoxxx-omoxxx-xooxxx-xxxxxx-xxxxxx",
+    "office=%E0%A4%&build={cake}",
     "build=oooooo-oooooo-oooxxx-xxxxxx-xxxxxx",
     "build=",
     "build=mug&storm=2",
-    "office=xAoxxx-omoxxx-xooxxx-xxxxxx-xxxxxx&names=Alexandra",
-    "office=xAoxxx-omoxxx-xooxxx-xxxxxx-xxxxxx&names=A-B-C-D-E-F-G",
-    "build=xAoxxx-omoxxx-xooxxx-xxxxxx-xxxxxx&names=-Alexandra",
-    "build=xxxxxx-xxxxxx-xxxxxx-xxxxxx-xxxxxx&names=Jo",
-    "build=xAoxxx-omoxxx-xooxxx-xxxxxx-xxxxxx&subject={"e".repeat(61)}",
+    "office={cake}&names=Alexandra",
+    "office={cake}&names=A-B-C-D-E-F-G",
+    "build={cake}&names=-Alexandra",
+    "build={empty}&names=Jo",
+    "build={cake}&subject={"e".repeat(61)}",
   )
   tab = open_link(query)
   expect tab.is_visible("This link is damaged.") and tab.address() == "/?{query}"

@@ -1,18 +1,13 @@
 // The names of a built office's people, on the page.
 import test_tabs { BrowserTab, css, wait }
-import ./helpers { click_and_wait, name_field, names, open_link, put, report, shown_best, spot }
+import ./helpers {
+  cake, click_and_wait, fullest, name_field, names, open_link, put, report, shown_best, shown_par,
+  spot, visit, yogurt,
+}
 
 with test_tabs
 
-const yogurt = "omamox-Aaoaxx-xxmxxx-xooxxx-xxxxxx"
-const cake = "xAoxxx-omoxxx-xooxxx-xxxxxx-xxxxxx"
-
 fn cast(tab: BrowserTab) -> Text { names(tab).join(" ") }
-
-fn visit(tab: BrowserTab, query: Str) {
-  tab.visit("/?{query}")
-  wait(1s)
-}
 
 test "a link's names are in its hints, forecasts and thread, and its best belongs to its marks" {
   tab = open_link("office={yogurt}&names=-Jo--Priya")
@@ -31,7 +26,7 @@ test "a link's names are in its hints, forecasts and thread, and its best belong
 
 test "a name is plain text, and two people may share one" {
   tab = open_link("office={cake}&subject=Cake&names=Mohammed-Zo%C3%AB-%3Cb%3EAl")
-  expect cast(tab) == "Mohammed Zoë <b>Al Mei Omar Ines" and tab.texts(css("aside dd"))[1] == "1"
+  expect cast(tab) == "Mohammed Zoë <b>Al Mei Omar Ines" and shown_par(tab) == "1"
 
   visit(tab, "office={cake}&names=Al-Al-Mei---Gary")
   expect cast(tab) == "Al Al Mei Mei Omar Gary"
@@ -160,7 +155,7 @@ test "someone who has been named is never called by their usual name" {
 
 test "the fullest office keeps the longest subject and names, however fast they're typed" {
   set_time_limit(3m)
-  tab = open_link("build=xaOaax-amomox-maAmox-omamax-xoxxxx")
+  tab = open_link("build={fullest}")
   typed = List.filled_by(14, person => "🦓".repeat(6) + person.zero_pad(2))
   tab.type("Subject", "🦓".repeat(60))
   for person, name in typed {
@@ -170,5 +165,5 @@ test "the fullest office keeps the longest subject and names, however fast they'
   click_and_wait(tab, "Play")
   tab.reload()
   wait(3s)
-  expect names(tab) == typed and tab.texts(css("aside dd"))[1] == "4"
+  expect names(tab) == typed and shown_par(tab) == "4"
 }

@@ -79,7 +79,7 @@ test "today is the player's own day, wherever they are" with test_tabs {
 }
 
 // Writes a floor back as its plan, with a slash between rows.
-fn plan_of(floor: Floor) -> Text {
+fn picture_of(floor: Floor) -> Text {
   var marks = floor.hubs.map(hub => (hub, "#"))
   for person, colleague in floor.opening.colleagues {
     (quiet, writing) = if colleague.habit == :answers_anything { ("a", "A") } else { ("o", "O") }
@@ -101,8 +101,8 @@ fn puzzle_at(number: Int) -> Text {
   puzzle = find(number) else panic("no such storm")
 
   // The plan leaves nothing of the floor out.
-  expect Floor(plan_of(puzzle.floor).replace("/", "\n")) == puzzle.floor
-  "par {puzzle.par}: {plan_of(puzzle.floor)}"
+  expect Floor(picture_of(puzzle.floor).replace("/", "\n")) == puzzle.floor
+  "par {puzzle.par}: {picture_of(puzzle.floor)}"
 }
 
 fn digest_of(numbers: [Int]) -> Text {

@@ -1,8 +1,7 @@
+import ./helpers { cake, plan_of }
 import ./story
 
-fn read(marks: Str) -> Plan { Plan.read(marks) else panic("those marks are damaged") }
-
-fn finding_of(marks: Str) -> Finding { Rating(read(marks)).finding }
+fn finding_of(marks: Str) -> Finding { Rating(plan_of(marks)).finding }
 
 test finding_of {
   "xxxxxx-xxxxxx-xxxxxx-xxxxxx-xxxxxx" => :nobody_wrote
@@ -24,7 +23,7 @@ test "a copy of each of the story's storms has that storm's par" {
 }
 
 test "one plan's rating says nothing of another" {
-  plan = read("xAoxxx-omoxxx-xooxxx-xxxxxx-xxxxxx")
+  plan = plan_of(cake)
   expect known(plan, none) is none and known(plan, Rating(plan)) == Finding.par(1)
   expect known(plan.with_mark(1, :picky_writer), Rating(plan)) is none
   expect known(plan.with_mark(1, :eager), Rating(plan)) == Finding.nobody_wrote

@@ -1,10 +1,8 @@
 // What a name or a subject becomes when there's too much for its field.
 import test_tabs
-import ./helpers { name_field, names, open_link }
+import ./helpers { cake, name_field, names, open_link }
 
 with test_tabs
-
-const cake = "build=xAoxxx-omoxxx-xooxxx-xxxxxx-xxxxxx"
 
 test "a paste goes into a full name, which is then cut at its end" {
   set_time_limit(2m)
@@ -13,7 +11,7 @@ test "a paste goes into a full name, which is then cut at its end" {
     ("Mohammed", "ctrl+a", "Dr Mohammed", "Dr Moham", "Dr%20Moham"),
     ("Mohammed", "home", "Dr ", "Dr Moham", "Dr%20Moham"),
   )
-  tab = open_link("{cake}&names={name}")
+  tab = open_link("build={cake}&names={name}")
   field = name_field(1, 2)
   tab.press_in(field, key)
   tab.paste(field, pasted)
@@ -22,14 +20,14 @@ test "a paste goes into a full name, which is then cut at its end" {
 }
 
 test "a full name takes no typed letter in front" {
-  tab = open_link("{cake}&names=Mohammed")
+  tab = open_link("build={cake}&names=Mohammed")
   for key in ["home", "x"] { tab.press_in(name_field(1, 2), key) }
   expect tab.value(name_field(1, 2)) == "Mohammed" and names(tab)[0] == "Mohammed"
 }
 
 test "a paste goes into a full subject, which is then cut at its end" {
   subject = "Whoever took the blue mug from the kitchen, please return it"
-  tab = open_link("{cake}&subject={subject.percent_encode()}")
+  tab = open_link("build={cake}&subject={subject.percent_encode()}")
   tab.press_in("Subject", "ctrl+a")
   tab.paste("Subject", "URGENT: {subject}")
   expect tab.value("Subject") == "URGENT: Whoever took the blue mug from the kitchen, please r"
@@ -42,7 +40,7 @@ test "any paste goes in and the whole is cut, and only a typed letter is refused
   set_time_limit(3m)
   (field, longest) = each((name_field(1, 2), 8), ("Subject", 60))
   caret = each(Caret.all)
-  tab = open_link(cake)
+  tab = open_link("build={cake}")
   for room in [0, 1] {
     before = "ab🦓".repeat(20).first_chars(longest - room)
     for (added, is_typed) in [
@@ -68,7 +66,7 @@ test "any paste goes in and the whole is cut, and only a typed letter is refused
 }
 
 test "a space in front of a full name doesn't make the next letter a paste" {
-  tab = open_link("{cake}&names=Mohammed")
+  tab = open_link("build={cake}&names=Mohammed")
   for key in ["home", "space", "home", "x"] { tab.press_in(name_field(1, 2), key) }
   expect names(tab)[0] == "Mohammed"
 }

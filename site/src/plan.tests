@@ -1,10 +1,9 @@
+import ./helpers { plan_of }
 import ./overtime
 import ./story
 
-fn read(marks: Str) -> Plan { Plan.read(marks) else panic("those marks are damaged") }
-
 test "marks are read in rows, and each letter has its meaning" {
-  spots = read("xmoaOA-xxxxxx-xxxxxx-xxxxxx-mxxxxo").spots
+  spots = plan_of("xmoaOA-xxxxxx-xxxxxx-xxxxxx-mxxxxo").spots
   expect spots[..6] == [Mark.nothing, :list, :picky, :eager, :picky_writer, :eager_writer]
   expect spots[24] == :list and spots[29] == :picky
   expect Plan.empty().marks() == "xxxxxx-xxxxxx-xxxxxx-xxxxxx-xxxxxx"
@@ -29,7 +28,7 @@ test "marks of any other form, or over a limit, aren't read" {
 }
 
 test "a full office takes no more, but its people and lists can be changed" {
-  full = read("xoaaax-amamox-maAmax-amamax-xaxxxx")
+  full = plan_of("xoaaax-amamox-maAmax-amamax-xaxxxx")
   expect full.with_mark(0, :picky) fails Excess.too_many_people
   expect full.with_mark(7, :eager_writer) fails Excess.too_many_people
   expect full.with_mark(0, :list) fails Excess.too_many_lists
@@ -52,16 +51,16 @@ test "whatever is built reads back from its marks" (changes: List<(Place, Mark)>
 }
 
 test "people are on the lists next to them, and the second and fourth rows are set to the right" {
-  floor = read("omamox-Aaoaxx-xxmxxx-xooxxx-xxxxxx").floor()
+  floor = plan_of("omamox-Aaoaxx-xxmxxx-xooxxx-xxxxxx").floor()
   expect floor.opening.colleagues.map(it => it.lists)
     == [[0], [0, 1], [1], [0], [0, 2], [1, 2], [1], [2], [2]]
   expect floor.opening.provoked() == [3]
 }
 
 test "the end of one row isn't next to the start of the next" {
-  expect read("xxxxxm-oxxxxx-xxxxxx-xxxxxx-xxxxxx").faults() == [6, 5]
-  expect read("xxxxxx-xxxxxm-oxxxxx-xxxxxx-xxxxxx").faults() == [12, 11]
-  expect read("xxxxxm-xxxxxo-xxxxxm-xxxxxx-mmxxoo").faults() == [28, 29, 24, 25]
+  expect plan_of("xxxxxm-oxxxxx-xxxxxx-xxxxxx-xxxxxx").faults() == [6, 5]
+  expect plan_of("xxxxxx-xxxxxm-oxxxxx-xxxxxx-xxxxxx").faults() == [12, 11]
+  expect plan_of("xxxxxm-xxxxxo-xxxxxm-xxxxxx-mmxxoo").faults() == [28, 29, 24, 25]
 }
 
 test "a copy of any storm has the same office, in the same shape" {

@@ -3,12 +3,11 @@ import random
 import test_tabs { BrowserTab, becomes_true, css, wait }
 import ./floor { Spot }
 import ./game { Game }
-import ./helpers { open_link, open_storm, report }
+import ./helpers { fullest, open_link, open_storm, plan_of, report }
 import ./link { Draft }
 import ./model { Model, Staff, Worker }
 import ./office { Move }
 import ./overtime
-import ./plan { Plan }
 import ./solver
 import ./storm { Storm, list_names }
 
@@ -22,11 +21,12 @@ fn Sitting.new(number: Int) -> Sitting {
   Sitting { tab: open_storm(number), model: Model(puzzle), puzzle }
 }
 
-// This has as many people and lists as can be built. Only the page is told their names.
+// Only the page is told the names.
 fn Sitting.in_fullest_office(names: Str) -> Sitting {
-  marks = "xaOaax-amomox-maAmox-omamax-xoxxxx"
-  puzzle = Draft { plan: Plan.read(marks) else panic("those marks are damaged") }.storm(4)
-  tab = open_link(if names.is_empty() { "office={marks}" } else { "office={marks}&names={names}" })
+  puzzle = Draft { plan: plan_of(fullest) }.storm(4)
+  tab = open_link(
+    if names.is_empty() { "office={fullest}" } else { "office={fullest}&names={names}" }
+  )
   Sitting { tab, model: Model(puzzle), puzzle, given: names.split_text("-").map(it => Text(it)) }
 }
 

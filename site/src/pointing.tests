@@ -1,10 +1,10 @@
 // What the player gets by pointing at the office.
 import test_tabs { BrowserTab, css, open_tab, role, wait }
-import ./helpers { click_and_wait, name_field, names, open_link, open_storm, report }
+import ./helpers {
+  cake, click_and_wait, name_field, names, open_link, open_storm, report, shown_moves,
+}
 
 with test_tabs
-
-fn moves(tab: BrowserTab) -> Text { tab.texts(css("aside dd"))[0] }
 
 fn person(name: Str) -> Text { css(".board .person[aria-label^='{name} ']") }
 
@@ -44,7 +44,7 @@ test "going from a person down their wire gives the forecast, and one click make
   expect report(tab)[0] == "Remove {name} from {list}?" and tips(tab) == []
   tab.pointer_down()
   tab.pointer_up()
-  expect moves(tab) == "1" and tab.is_visible("You removed {name} from {list}.")
+  expect shown_moves(tab) == "1" and tab.is_visible("You removed {name} from {list}.")
 }
 
 // Calls up something that floats above the office, and goes from there to each move that it lies
@@ -61,7 +61,7 @@ fn try_moves_under(tab: BrowserTab, call_up: fn()) -> Int {
     expect report(tab)[0] == "{label}?" and tips(tab) == []
     tab.pointer_down()
     tab.pointer_up()
-    expect moves(tab) == "1"
+    expect shown_moves(tab) == "1"
     tab.hover(css(".report"))
     tab.press("r")
     call_up()
@@ -112,7 +112,7 @@ test "so does a move that's under Step away's tooltip, which stays while that ha
 
 test "so does a move that's under the toast for a copied link" {
   set_time_limit(2m)
-  tab = open_link("office=xAoxxx-omoxxx-xooxxx-xxxxxx-xxxxxx")
+  tab = open_link("office={cake}")
   tab.resize(800, 600)
   tried = try_moves_under(tab, () => {
     wait(5s)
@@ -171,7 +171,7 @@ type Upset = rounds_run | win_calms_down | forecast_shows | back_renames
 test "a tooltip agrees with the board at every moment, however its person changes" {
   set_time_limit(3m)
   upset = each(Upset.all)
-  link = "office=xAoxxx-omoxxx-xooxxx-xxxxxx-xxxxxx"
+  link = "office={cake}"
   tab = open_link(if upset == :rounds_run { "storm=4" } else { "{link}&names=Al-Bo-Cy" })
   match upset {
     :rounds_run => tab.click("Step away")

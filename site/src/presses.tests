@@ -1,11 +1,9 @@
 // How many moves the player's presses make.
 import random
-import test_tabs { BrowserTab, css, wait }
-import ./helpers { open_storm, report }
+import test_tabs { BrowserTab, wait }
+import ./helpers { open_storm, report, shown_moves }
 
 with test_tabs
-
-fn moves(tab: BrowserTab) -> Text { tab.texts(css("aside dd"))[0] }
 
 fn hold(tab: BrowserTab, key: Str, repeats: Int) {
   tab.key_down(key)
@@ -17,12 +15,12 @@ test "a held key makes one move, and a double click makes two" {
   tab = open_storm(12)
   tab.focus("Write to kitchen")
   hold(tab, "enter", 10)
-  expect moves(tab) == "1"
+  expect shown_moves(tab) == "1"
   hold(tab, "space", 10)
-  expect moves(tab) == "2"
+  expect shown_moves(tab) == "2"
   tab.click("Restart")
   tab.double_click("Write to kitchen")
-  expect moves(tab) == "2"
+  expect shown_moves(tab) == "2"
 }
 
 type Press = enter | space | mouse | finger
@@ -64,7 +62,7 @@ test "each press makes just one move, however long it's held and however soon th
   ] {
     pauses = List.filled_by(rng.below(6), _ => Duration.from_ms(rng.below(400)))
     press_once(tab, label, how, pauses)
-    expect moves(tab) == "{made + 1}"
+    expect shown_moves(tab) == "{made + 1}"
   }
 }
 
@@ -76,7 +74,7 @@ test "a key that's still down when the focus moves presses nothing else" {
   tab.focus(each("Write to sales", "Remove Ana from kitchen"))
   tab.key_repeat(key)
   tab.key_up(key)
-  expect moves(tab) == "1"
+  expect shown_moves(tab) == "1"
 }
 
 test "a key that's held through a win doesn't go on to the next storm" {

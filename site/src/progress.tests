@@ -1,26 +1,19 @@
 import random
-import test_tabs { BrowserTab, css, wait }
-import ./helpers { click_and_wait, open_storm, report, shown_best }
+import test_tabs { css, wait }
+import ./helpers {
+  Exit, click_and_wait, inbox_count, inbox_row, leave, open_storm, report, save_key, shown_best,
+}
 import ./model { Model }
 import ./office { Move }
 import ./solver
 
 with test_tabs
 
-const key = "please-stop-replying.scores"
-
-fn first_result(tab: BrowserTab) -> Text {
-  tab.click("Inbox")
-  shown = tab.texts(css("dialog li small"))[0]
-  tab.click("Close")
-  shown
-}
-
 test "nothing is saved for a storm that's unfinished, or endless" {
   tab = open_storm(1)
   for label in ["Remove Ana from kitchen", "Step away", "Skip ahead"] {
     click_and_wait(tab, label)
-    expect tab.stored(:local, key) is none
+    expect tab.stored(:local, save_key) is none
   }
 
   expect report(tab)[0] == "Left alone, this storm is endless."
@@ -30,7 +23,7 @@ test "a win is saved at once, before its mail has landed" {
   tab = open_storm(1)
   tab.click("Write to kitchen")
   tab.reload()
-  expect first_result(tab) == "best 1, par 1"
+  expect inbox_row(tab, 1) == (["best 1, par 1"], 3)
 }
 
 test "a win is kept if the player leaves while the storm is still dying down" {
@@ -38,10 +31,8 @@ test "a win is kept if the player leaves while the storm is still dying down" {
   for label in ["Write to sales", "Step away"] { click_and_wait(tab, label) }
   expect report(tab)[0] == "You're away from your desk."
   tab.reload()
-  expect tab.stored(:local, key) == `{"best":[[8,1]]}`
+  expect tab.stored(:local, save_key) == `{"best":[[8,1]]}`
 }
-
-type Exit = reload | close | another_storm | undo | restart
 
 // Once the moves are over, nothing that the player does can change the result.
 test "a finished game is saved just if it's won, however and whenever it's left" {
@@ -66,16 +57,10 @@ test "a finished game is saved just if it's won, however and whenever it's left"
   tab.press("s")
   played.step_away()
   wait(Duration.from_ms(rng.below(5000)))
-  match exit {
-    :reload => tab.reload()
-    :close => tab.close()
-    :another_storm => for target in ["Inbox", "A random storm"] { tab.click(target) }
-    :undo => tab.click("Undo")
-    :restart => tab.click("Restart")
-  }
+  leave(tab, exit)
 
   result: Text? = if played.is_silent() { `{"best":[` + "[{number},{moves.size}]]}" } else { none }
-  expect open_storm(12).stored(:local, key) == result
+  expect open_storm(12).stored(:local, save_key) == result
 }
 
 test "a better win replaces a saved one, and a worse one doesn't" {
@@ -88,21 +73,21 @@ test "a better win replaces a saved one, and a worse one doesn't" {
     for name in leavers { click_and_wait(tab, "Remove {name} from kitchen") }
     expect tab.attribute(css(".stamp .mugs"), "aria-label") == "{mugs} of 3 mugs"
     expect tab.count(css(".stamp img:not(.missing)")) == mugs
-    expect first_result(tab) == "best {best}, par 1" and shown_best(tab) == "{best}"
+    expect inbox_row(tab, 1) == (["best {best}, par 1"], mugs) and shown_best(tab) == "{best}"
     click_and_wait(tab, "Restart")
   }
 }
 
 test "results from an earlier visit are kept, and a daily storm's goes under its whole number" {
   tab = open_storm(20270301)
-  tab.store(:local, key, `{"best":[[1,3],[20270228,2]]}`)
+  tab.store(:local, save_key, `{"best":[[1,3],[20270228,2]]}`)
   for label in ["Write to sales", "Remove Lulu from design"] { click_and_wait(tab, label) }
   if tab.is_visible("Step away") {
     for label in ["Step away", "Skip ahead"] { tab.click(label) }
   }
 
-  expect tab.stored(:local, key) == `{"best":[[1,3],[20270228,2],[20270301,2]]}`
-  expect first_result(tab) == "best 3, par 1"
+  expect tab.stored(:local, save_key) == `{"best":[[1,3],[20270228,2],[20270301,2]]}`
+  expect inbox_row(tab, 1) == (["best 3, par 1"], 2)
 }
 
 test "tabs that win at the same time keep each other's results" {
@@ -113,28 +98,28 @@ test "tabs that win at the same time keep each other's results" {
   slow.click("Remove Gary from kitchen")
   wait(1s)
   expect report(slow)[0] == "Total silence, in 2 moves."
-  expect slow.stored(:local, key) == `{"best":[[1,1],[2,1]]}`
-  expect [slow, quick, other].all(tab => tab.texts(css(".waiting")) == ["10"])
+  expect slow.stored(:local, save_key) == `{"best":[[1,1],[2,1]]}`
+  expect [slow, quick, other].all(tab => inbox_count(tab) == ["10"])
 }
 
 test "a win doesn't overwrite a result that this tab hasn't heard of" {
   tab = open_storm(1)
-  tab.store(:local, key, `{"best":[[2,1]]}`, is_heard: false)
+  tab.store(:local, save_key, `{"best":[[2,1]]}`, is_heard: false)
   click_and_wait(tab, "Write to kitchen")
-  expect tab.stored(:local, key) == `{"best":[[2,1],[1,1]]}`
+  expect tab.stored(:local, save_key) == `{"best":[[2,1],[1,1]]}`
 }
 
 test "once the whole story is won, a visit begins at its first storm" {
   tab = open_storm(5)
   wins = List.filled_by(12, at => "[{at + 1},4]").join(",")
-  tab.store(:local, key, `{"best":[` + wins + "]}")
+  tab.store(:local, save_key, `{"best":[` + wins + "]}")
   tab.visit("/")
   expect tab.address() == "/?storm=1" and tab.count(css(".waiting")) == 0
 }
 
 test "each storm shows its own best from an earlier visit, whole on the narrowest screen" {
   tab = open_storm(5)
-  tab.store(:local, key, `{"best":[[1,3],[20270228,2]]}`)
+  tab.store(:local, save_key, `{"best":[[1,3],[20270228,2]]}`)
   tab.resize(320, 568)
   bests: List<(Int, Text?)> = [(1, "3"), (20270228, "2"), (2, none), (20270227, none)]
   for (number, best) in bests {
@@ -147,10 +132,10 @@ test "each storm shows its own best from an earlier visit, whole on the narrowes
 test "a save that can't be read shows no best, and is set aside whole by the next win" {
   damaged = `{"best":[[1,3],[2,"mug"]]}`
   tab = open_storm(1)
-  tab.store(:local, key, damaged)
+  tab.store(:local, save_key, damaged)
   tab.reload()
-  expect shown_best(tab) is none and tab.texts(css(".waiting")) == ["12"]
+  expect shown_best(tab) is none and inbox_count(tab) == ["12"]
   click_and_wait(tab, "Write to kitchen")
-  expect shown_best(tab) == "1" and tab.stored(:local, key) == `{"best":[[1,1]]}`
-  expect tab.stored(:local, "{key}.unread") == damaged
+  expect shown_best(tab) == "1" and tab.stored(:local, save_key) == `{"best":[[1,1]]}`
+  expect tab.stored(:local, "{save_key}.unread") == damaged
 }

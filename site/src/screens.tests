@@ -1,6 +1,6 @@
 // What a player can see, on screens of each size.
 import test_tabs { BoundingBox, BrowserTab, css, open_blank_tab, wait }
-import ./helpers { report, spot }
+import ./helpers { cake, empty, fullest, report, save_key, spot, visit, yogurt }
 
 with test_tabs
 
@@ -9,8 +9,7 @@ fn visit_on_touch_screen(query: Str, width: Int, height: Int) -> BrowserTab {
   tab = open_blank_tab()
   tab.add_touch_screen()
   tab.resize(width, height)
-  tab.visit("/?{query}")
-  wait(1s)
+  visit(tab, query)
   tab
 }
 
@@ -69,7 +68,7 @@ fn set_scene(tab: BrowserTab, scene: Scene) {
 
   // The last of these is today's storm.
   wins = List.filled_by(11, at => "[{at + 1},12]").join(",") + ",[20270301,12]"
-  tab.store(:local, "please-stop-replying.scores", `{"best":[` + wins + "]}")
+  tab.store(:local, save_key, `{"best":[` + wins + "]}")
   for label in labels { tap_and_wait(tab, label) }
   expect tab.has_text(css("body"), scene.shows)
 }
@@ -123,12 +122,10 @@ fn is_on_screen(box: BoundingBox, height: Int) -> Bool {
 
 fn bar_of(tab: BrowserTab) -> BoundingBox { tab.bounding_box(css(".controls")) }
 
-const fullest_marks = "xaOaax-amomox-maAmox-omamax-xoxxxx"
-
 test "each move can be seen together with its forecast, however short the screen" {
   set_time_limit(3m)
   (width, height) = each(short_screens)
-  query = each("storm=12", "office={fullest_marks}&names=Mohammed")
+  query = each("storm=12", "office={fullest}&names=Mohammed")
   tab = visit_on_touch_screen(query, width, height)
   expect is_on_screen(bar_of(tab), height)
 
@@ -280,7 +277,7 @@ test "an office can be built and played by touch, on the narrowest phone" {
 test "each spot can be seen together with what the editor says, however short the screen" {
   set_time_limit(3m)
   (width, height) = each(short_screens)
-  tab = visit_on_touch_screen("build=xxxxxx-xxxxxx-xxxxxx-xxxxxx-xxxxxx", width, height)
+  tab = visit_on_touch_screen("build={empty}", width, height)
   tab.focus("Inbox")
   for key in "tab down down down down right up up up up".words() {
     tab.press(key)
@@ -296,7 +293,7 @@ const awkward_names = [
 
 test "each name shows whole on its tag, which covers no other tag, list or scissors" {
   set_time_limit(3m)
-  (marks, headcount) = each(("xAoxxx-omoxxx-xooxxx-xxxxxx-xxxxxx", 6), (fullest_marks, 14))
+  (marks, headcount) = each((cake, 6), (fullest, 14))
   given = awkward_names[..headcount]
   query = "{each("office", "build")}={marks}&names={given.join("-").percent_encode()}"
   tab = visit_on_touch_screen(query, 320, 568)
@@ -328,7 +325,7 @@ test "each name shows whole on its tag, which covers no other tag, list or sciss
 test "a hint or a forecast that has a wide name fits the bar, at any size" {
   set_time_limit(3m)
   name = each("Mohammed", "W".repeat(8), "🦓".repeat(8))
-  query = "office=omamox-Aaoaxx-xxmxxx-xooxxx-xxxxxx&names=---{name.percent_encode()}"
+  query = "office={yogurt}&names=---{name.percent_encode()}"
   tab = visit_on_touch_screen(query, 390, 740)
   for label in each(["Remove {name} from kitchen"], ["Write to sales", "Write to sales", "Hint"]) {
     tap_and_wait(tab, label)

@@ -1,10 +1,8 @@
 import test_tabs { css, open_tab, wait }
 import url
-import ./helpers { click_and_wait, name_field, names, open_link, open_storm, report, spot }
+import ./helpers { cake, click_and_wait, name_field, names, open_link, open_storm, report, spot }
 
 with test_tabs
-
-const marks = "xAoxxx-omoxxx-xooxxx-xxxxxx-xxxxxx"
 
 // A whole link's path and query.
 fn local_part(address: Text?) -> Text {
@@ -21,14 +19,14 @@ test "Copy link works only while a par is shown" {
   expect report(tab)[0] == "Working out par…" and tab.is_disabled("Copy link")
   wait(1s)
   click_and_wait(tab, "Copy link")
-  expect local_part(tab.copied()) == "/?office={marks}" and tab.is_visible("Link copied.")
+  expect local_part(tab.copied()) == "/?office={cake}" and tab.is_visible("Link copied.")
 }
 
 test "a copied link gives a colleague the same office and subject" {
   set_time_limit(2m)
   subject =
     each("50% + 50%25 = a&subject=b#c?", "<b>é</b> \"q\" \\ /../", "🦓".repeat(60), " x  y ")
-  tab = open_link("build={marks}")
+  tab = open_link("build={cake}")
   tab.type("Subject", subject)
 
   // A move that has been made isn't part of the link.
@@ -41,13 +39,13 @@ test "a copied link gives a colleague the same office and subject" {
   wait(1s)
   expect friend.texts(css(".advice b")) == ["Custom storm"] and names(friend) == names(tab)
   click_and_wait(friend, "Edit a copy")
-  expect friend.value("Subject") == subject and friend.address().starts_with("/?build={marks}&")
+  expect friend.value("Subject") == subject and friend.address().starts_with("/?build={cake}&")
 }
 
 test "a copied link gives a colleague the same names, whatever is in them" {
   set_time_limit(2m)
   typed: List<Text> = ["Mary-Ann", "-", "a&b=c#d?", "%2D+%25", "<b>é\"\\", "🦓".repeat(8)]
-  tab = open_link("build={marks}&subject=A%26names%3DB")
+  tab = open_link("build={cake}&subject=A%26names%3DB")
   for at, (row, across) in [(1, 2), (1, 3), (2, 1), (2, 3), (3, 2), (3, 3)] {
     tab.type(name_field(row, across), typed[at])
   }
@@ -72,9 +70,9 @@ Refusing is Copier {
 }
 
 test "if the browser won't copy, the link is shown to be copied by hand" with Copier = Refusing {} {
-  tab = open_link("{each("build", "office")}={marks}&subject=Hi")
+  tab = open_link("{each("build", "office")}={cake}&subject=Hi")
   click_and_wait(tab, "Copy link")
-  expect local_part(tab.value("Link")) == "/?office={marks}&subject=Hi" and tab.is_focused("Link")
+  expect local_part(tab.value("Link")) == "/?office={cake}&subject=Hi" and tab.is_focused("Link")
   expect not tab.is_visible("Link copied.")
   tab.click("Done")
   expect tab.count(css("dialog")) == 0

@@ -1,30 +1,23 @@
 // A win is saved at once, but its tab doesn't show it until it's announced or left.
 import sim { always }
 import test_tabs { BrowserTab, css, open_blank_tab, wait }
-import ./helpers { click_and_wait, open_storm, report, shown_best }
+import ./helpers {
+  Exit, click_and_wait, inbox_count, inbox_row, leave, open_storm, report, save_key, shown_best,
+}
 
 with test_tabs
-
-const key = "please-stop-replying.scores"
-
-fn count(tab: BrowserTab) -> List<Text> { tab.texts(css(".waiting")) }
-
-// What a storm's row in the Inbox says, and how many mugs it has.
-fn row(tab: BrowserTab, number: Int) -> (List<Text>, Int) {
-  tab.click("Inbox")
-  item = "dialog li:nth-child({number})"
-  shown = (tab.texts(css("{item} small")), tab.count(css("{item} img:not(.missing)")))
-  tab.click("Close")
-  shown
-}
 
 test "the Inbox doesn't give the ending away" {
   tab = open_storm(8)
   for label in ["Write to sales", "Step away"] { click_and_wait(tab, label) }
-  expect count(tab) == ["12"] and row(tab, 8) == (["par 1"], 0) and shown_best(tab) is none
+  expect inbox_count(tab) == ["12"]
+    and inbox_row(tab, 8) == (["par 1"], 0)
+    and shown_best(tab) is none
   tab.click("Skip ahead")
   expect report(tab)[0] == "Total silence, in 1 move."
-  expect count(tab) == ["11"] and row(tab, 8) == (["best 1, par 1"], 3) and shown_best(tab) == "1"
+  expect inbox_count(tab) == ["11"]
+    and inbox_row(tab, 8) == (["best 1, par 1"], 3)
+    and shown_best(tab) == "1"
 }
 
 test "a reload or Undo shows the win that was still dying down" {
@@ -32,7 +25,7 @@ test "a reload or Undo shows the win that was still dying down" {
   for label in ["Write to sales", "Step away"] { tab.click(label) }
   wait(2s)
   if each(true, false) { tab.reload() } else { tab.click("Undo") }
-  expect count(tab) == ["11"] and shown_best(tab) == "1"
+  expect inbox_count(tab) == ["11"] and shown_best(tab) == "1"
 }
 
 data Results { best: Text?, words: List<Text>, mugs: Int, unsolved: Int }
@@ -50,7 +43,7 @@ fn results(tab: BrowserTab) -> Results {
 // What a fresh visit to a storm shows, in another browser that has this save.
 fn results_of(save: Text?, number: Int) -> Results {
   tab = open_blank_tab(browser: "other")
-  tab.store(:local, key, save)
+  tab.store(:local, save_key, save)
   tab.visit("/?storm={number}")
   tab.click("Inbox")
   shown = results(tab)
@@ -77,9 +70,9 @@ test "at every moment, the results are the old ones until silence is announced, 
   (before, after) = (results_of(old_save, number), results_of(new_save, number))
 
   tab = open_storm(number)
-  tab.store(:local, key, old_save)
+  tab.store(:local, save_key, old_save)
   for label in labels + ["Inbox"] { tab.click(label) }
-  expect tab.stored(:local, key) == new_save and tab.count(css(".won")) == 0
+  expect tab.stored(:local, save_key) == new_save and tab.count(css(".won")) == 0
   always(
     () => results(tab) == if tab.count(css(".won")) == 0 { before } else { after },
     () => wait(10s),
@@ -87,24 +80,16 @@ test "at every moment, the results are the old ones until silence is announced, 
   expect tab.count(css(".won")) == 1
 }
 
-type Exit = reload | another_storm | undo | restart
-
 test "leaving an ending shows its win, however it's left" {
   set_time_limit(3m)
   (number, labels, moves) = each(wins)
   tab = open_storm(number)
-  tab.store(:local, key, save_with(number, 5))
+  tab.store(:local, save_key, save_with(number, 5))
   for label in labels { tab.click(label) }
-  exit = each(Exit.all)
-  match exit {
-    :reload => tab.reload()
-    :another_storm => for target in ["Inbox", css("a[href='?storm=12']")] { tab.click(target) }
-    :undo => tab.click("Undo")
-    :restart => tab.click("Restart")
-  }
-
+  exit = each(Exit.reload, :last_storm, :undo, :restart)
+  leave(tab, exit)
   tab.click("Inbox")
-  now_open = if exit == :another_storm { 12 } else { number }
+  now_open = if exit == :last_storm { 12 } else { number }
   expect results(tab) == results_of(save_with(number, moves), now_open)
 }
 
@@ -114,7 +99,7 @@ test "choosing the same storm in the Inbox doesn't leave its ending" {
     tab.click(target)
   }
 
-  expect report(tab)[0] == "You're away from your desk." and count(tab) == ["12"]
+  expect report(tab)[0] == "You're away from your desk." and inbox_count(tab) == ["12"]
 }
 
 test "a tab holds back only its own win, while others win at the same time" {
@@ -122,11 +107,12 @@ test "a tab holds back only its own win, while others win at the same time" {
   for label in ["Write to sales", "Write to sales", "Step away"] { slow.click(label) }
   other.click("Write to kitchen")
   wait(1s)
-  expect count(slow) == ["11"] and row(slow, 8) == (["par 1"], 0)
-  expect count(other) == ["10"] and row(other, 8) == (["best 2, par 1"], 2)
+  expect inbox_count(slow) == ["11"] and inbox_row(slow, 8) == (["par 1"], 0)
+  expect inbox_count(other) == ["10"] and inbox_row(other, 8) == (["best 2, par 1"], 2)
 
   for label in ["Write to sales", "Step away"] { quick.click(label) }
-  expect row(quick, 8) == (["best 2, par 1"], 2)
+  expect inbox_row(quick, 8) == (["best 2, par 1"], 2)
   quick.click("Skip ahead")
-  expect report(slow)[0] == "You're away from your desk." and row(slow, 8) == (["best 1, par 1"], 3)
+  expect report(slow)[0] == "You're away from your desk."
+    and inbox_row(slow, 8) == (["best 1, par 1"], 3)
 }
