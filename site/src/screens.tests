@@ -4,6 +4,16 @@ import ./helpers { cake, empty, fullest, report, save_key, spot, visit, yogurt }
 
 with test_tabs
 
+// Common phones and tablets, and both sides of each width at which the styles change.
+const widths = [
+  320, 344, 360, 375, 390, 419, 420, 430, 479, 480, 599, 600, 899, 900, 1199, 1200, 1231, 1232,
+]
+
+// Small phones, two on their sides, a laptop's browser, and that again at twice the size.
+const short_screens = [(320, 568), (375, 553), (844, 390), (932, 430), (1280, 560), (640, 280)]
+
+const all_screens: List<(Int, Int)> = widths.map(width => (width, 740)) + short_screens
+
 // A touch screen has larger buttons than a narrow window does.
 fn visit_on_touch_screen(query: Str, width: Int, height: Int) -> BrowserTab {
   tab = open_blank_tab()
@@ -23,6 +33,44 @@ fn tap_and_wait(tab: BrowserTab, label: Str) {
   wait(1s)
 }
 
+// Gives the tab each size in turn, and lists the faults that `look` finds there.
+fn faults_at(tab: BrowserTab, sizes: [(Int, Int)], look: fn(Int, Int) -> List<Text>) -> List<Text> {
+  var faults = List<Text>()
+  for (width, height) in sizes {
+    tab.resize(width, height)
+    for fault in look(width, height) { faults.push("{fault} at {width} by {height}") }
+  }
+
+  faults
+}
+
+fn those_that_apply(faults: [(Bool, Text)]) -> List<Text> {
+  faults.filter(fault => fault.0).map(fault => fault.1)
+}
+
+// Those of these parts of the page that are there, and are cut off at the side.
+fn too_wide(tab: BrowserTab, parts: [Text]) -> List<Text> {
+  parts.filter(part => tab.count(css(part)) > 0 and tab.overflows_horizontally(css(part)))
+}
+
+// Scrolling is by whole pixels, so an edge can be out by part of one.
+fn is_on_screen(box: BoundingBox, height: Int) -> Bool {
+  box.y >= -1.0 and box.y + box.height <= F64(height) + 1.0
+}
+
+fn is_within(box: BoundingBox, outer: BoundingBox) -> Bool {
+  outer.x <= box.x
+    and box.x + box.width <= outer.x + outer.width
+    and outer.y <= box.y
+    and box.y + box.height <= outer.y + outer.height
+}
+
+fn bar_of(tab: BrowserTab) -> BoundingBox { tab.bounding_box(css(".controls")) }
+
+fn spills_from_bar(tab: BrowserTab) -> Bool {
+  not tab.bounding_boxes(css(".report > *, .buttons > *")).all(it => is_within(it, bar_of(tab)))
+}
+
 fn right_edge(tab: BrowserTab, target: Str) -> F64 {
   box = tab.bounding_box(target)
   box.x + box.width
@@ -33,11 +81,6 @@ test "the way back from an endless storm isn't cut off on a phone" {
   for label in ["Step away", "Skip ahead"] { tap_and_wait(tab, label) }
   expect right_edge(tab, "Back to your desk") <= right_edge(tab, css(".stage"))
 }
-
-// Common phones and tablets, and both sides of each width at which the styles change.
-const widths = [
-  320, 344, 360, 375, 390, 419, 420, 430, 479, 480, 599, 600, 899, 900, 1199, 1200, 1231, 1232,
-]
 
 table Scene | shows: Str {
   opening   | "are typing"
@@ -77,19 +120,10 @@ test "nothing is cut off at the side, in any scene or at any width" {
   set_time_limit(3m)
   tab = open_on_touch_screen(10, 390, 740)
   set_scene(tab, each(Scene.all))
-  var too_wide = List<Text>()
-  for (width, height) in widths.map(width => (width, 740)) + short_screens {
-    tab.resize(width, height)
-    for part in [
-      "html", ".stage", ".buttons", ".buttons > *", "aside", "dl", ".messages", "dialog",
-    ] {
-      if tab.count(css(part)) > 0 and tab.overflows_horizontally(css(part)) {
-        too_wide.push("{part} at {width} by {height}")
-      }
-    }
-  }
-
-  expect too_wide == []
+  parts: List<Text> = [
+    "html", ".stage", ".buttons", ".buttons > *", "aside", "dl", ".messages", "dialog",
+  ]
+  expect faults_at(tab, all_screens, (_, _) => too_wide(tab, parts)) == []
 }
 
 // Spaces are left out, since a gap in one layout is a margin in another.
@@ -111,16 +145,6 @@ test "on a short phone, the first tap's forecast can be read without scrolling" 
   words = tab.bounding_box(css(".report p"))
   expect words.y + words.height <= 553.0
 }
-
-// Small phones, two on their sides, a laptop's browser, and that again at twice the size.
-const short_screens = [(320, 568), (375, 553), (844, 390), (932, 430), (1280, 560), (640, 280)]
-
-// Scrolling is by whole pixels, so an edge can be out by part of one.
-fn is_on_screen(box: BoundingBox, height: Int) -> Bool {
-  box.y >= -1.0 and box.y + box.height <= F64(height) + 1.0
-}
-
-fn bar_of(tab: BrowserTab) -> BoundingBox { tab.bounding_box(css(".controls")) }
 
 test "each move can be seen together with its forecast, however short the screen" {
   set_time_limit(3m)
@@ -171,13 +195,6 @@ test "the Endless stamp can be seen, and covers nobody in the largest office" {
   expect people_and_lists(tab).count(it => it.overlaps(stamp)) == 0
 }
 
-fn is_within(box: BoundingBox, outer: BoundingBox) -> Bool {
-  outer.x <= box.x
-    and box.x + box.width <= outer.x + outer.width
-    and outer.y <= box.y
-    and box.y + box.height <= outer.y + outer.height
-}
-
 // This one reaches every edge of the honeycomb.
 const widest_office = "office=Amaxxx-xxxxxx-xxxxxx-xxxAma-xxxxox"
 
@@ -188,30 +205,26 @@ test "the Endless stamp shows, and hides and moves nothing, in any office and at
   queries = List.filled_by(12, at => "storm={at + 1}")
     + [widest_office, "office=Amxxxx-axxxxx-xxxxxx-xxxxxx-xxxxxx"]
   tab = visit_on_touch_screen(each(queries), 390, 740)
-  sizes = widths.map(width => (width, 740)) + short_screens + [(320, 280), (1920, 1080)]
-  var offices = List<BoundingBox>()
-  for (width, height) in sizes {
-    tab.resize(width, height)
-    offices.push(tab.bounding_box(css(".board")))
+  sizes = all_screens + [(320, 280), (1920, 1080)]
+  var boards = Map<(Int, Int), BoundingBox>()
+  for size in sizes {
+    tab.resize(size.0, size.1)
+    boards[size] = tab.bounding_box(css(".board"))
   }
 
   for label in ["Step away", "Skip ahead"] { tap_and_wait(tab, label) }
-  var faults = List<Text>()
-  for at, (width, height) in sizes {
-    tab.resize(width, height)
+  faults = faults_at(tab, sizes, (width, height) => {
     stamp = tab.bounding_box(css(".stamp", text: "Endless"))
 
     // Whoever has scrolled under the bar is out of sight already, with or without a stamp there.
     office = if is_within(stamp, bar_of(tab)) { [] } else { people_and_lists(tab) }
     words = tab.bounding_boxes(css(".advice, .report > *, .buttons > *"))
-    for (is_wrong, fault) in [
+    those_that_apply([
       ((office + words).any(it => it.overlaps(stamp)), "hides something"),
       (not is_on_screen(stamp, height), "is out of sight"),
-      (tab.bounding_box(css(".board")) != offices[at], "moves the office"),
-    ] {
-      if is_wrong { faults.push("{fault} at {width} by {height}") }
-    }
-  }
+      (boards.get((width, height)) != tab.bounding_box(css(".board")), "moves the office"),
+    ])
+  })
 
   expect faults == []
 }
@@ -232,21 +245,13 @@ test "nothing of the editor, a custom storm or a damaged link is cut off, at any
   (query, labels) = each(scenes)
   tab = visit_on_touch_screen("{query}&subject={"W".repeat(60)}", 390, 740)
   for label in labels { tap_and_wait(tab, label) }
-  var faults = List<Text>()
-  for (width, height) in widths.map(width => (width, 740)) + short_screens {
-    tab.resize(width, height)
-    for part in ["html", "main", ".stage", ".tools", ".tools > *", ".buttons > *", "aside", "h2"] {
-      if tab.count(css(part)) > 0 and tab.overflows_horizontally(css(part)) {
-        faults.push("{part} at {width} by {height}")
-      }
-    }
-
-    if tab.count(css(".controls")) == 0 { continue }
-    if not tab.bounding_boxes(css(".report > *, .buttons > *"))
-        .all(it => is_within(it, bar_of(tab))) {
-      faults.push("the bar at {width} by {height}")
-    }
-  }
+  parts: List<Text> = [
+    "html", "main", ".stage", ".tools", ".tools > *", ".buttons > *", "aside", "h2",
+  ]
+  has_bar = tab.count(css(".controls")) > 0
+  faults = faults_at(tab, all_screens, (_, _) => {
+    too_wide(tab, parts) + those_that_apply([(has_bar and spills_from_bar(tab), "the bar")])
+  })
 
   expect faults == []
 }
@@ -297,27 +302,22 @@ test "each name shows whole on its tag, which covers no other tag, list or sciss
   given = awkward_names[..headcount]
   query = "{each("office", "build")}={marks}&names={given.join("-").percent_encode()}"
   tab = visit_on_touch_screen(query, 320, 568)
-  expect tab.count(css(".name")) == headcount
-  var faults = List<Text>()
-  for (width, height) in [(320, 568), (844, 390), (1280, 800)] {
-    tab.resize(width, height)
+  expect tab.count(css(".name")) == headcount and tab.count(css("aside")) == 1
+  faults = faults_at(tab, [(320, 568), (844, 390), (1280, 800)], (_, _) => {
     (tags, tabs) = (tab.bounding_boxes(css(".tag")), tab.bounding_boxes(css(".habit-tab")))
     others = tags + tab.bounding_boxes(css(".hub text, .scissors svg, .unread"))
+    var found = too_wide(tab, ["html", "aside"])
     for person, name in tab.bounding_boxes(css(".name")) {
-      tag = tags[person]
-      for (is_wrong, fault) in [
-        (name.x < tag.x or name.x + name.width > tabs[person].x, "spills"),
-        (not is_within(tag, tab.bounding_box(css(".floor"))), "is cut off"),
-        (others.count(it => it.overlaps(tag)) > 1, "covers something"),
-      ] {
-        if is_wrong {
-          faults.push("{given[person]} {fault} at {width} by {height}")
-        }
-      }
+      (tag, who) = (tags[person], given[person])
+      found += those_that_apply([
+        (name.x < tag.x or name.x + name.width > tabs[person].x, "{who} spills"),
+        (not is_within(tag, tab.bounding_box(css(".floor"))), "{who} is cut off"),
+        (others.count(it => it.overlaps(tag)) > 1, "{who} covers something"),
+      ])
     }
 
-    for part in ["html", "aside"] { expect not tab.overflows_horizontally(css(part)) }
-  }
+    found
+  })
 
   expect faults == []
 }
@@ -332,15 +332,9 @@ test "a hint or a forecast that has a wide name fits the bar, at any size" {
   }
 
   expect report(tab)[0].starts_with("Remove {name} from kitchen")
-  var faults = List<Text>()
-  for (width, height) in widths.map(width => (width, 740)) + short_screens {
-    tab.resize(width, height)
-    if tab.overflows_horizontally(css(".controls"))
-        or not tab.bounding_boxes(css(".report > *, .buttons > *"))
-          .all(it => is_within(it, bar_of(tab))) {
-      faults.push("{width} by {height}")
-    }
-  }
+  faults = faults_at(tab, all_screens, (_, _) => {
+    too_wide(tab, [".controls"]) + those_that_apply([(spills_from_bar(tab), "the bar")])
+  })
 
   expect faults == []
 }
