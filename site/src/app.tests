@@ -92,16 +92,6 @@ test "the keys are listed in a window that's narrow, or zoomed in" {
   expect tab.texts(css("dialog kbd kbd")) == ["S", "Z", "R", "H", "I", "?"]
 }
 
-test "the widest office and the buttons fit on a phone" {
-  tab = open_storm(10)
-  tab.resize(360, 740)
-  tab.click("Step away")
-  tab.click("Skip ahead")
-  expect not tab.overflows_horizontally(css("html"))
-  button = tab.bounding_box("Back to your desk")
-  expect button.x + button.width < 360.0 and button.y + button.height < 740.0
-}
-
 test "nothing goes wrong under random use" {
   set_time_limit(2m)
   open_storm(each(2, 7)).run_random_steps(60)

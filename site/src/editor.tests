@@ -1,3 +1,4 @@
+// The editor's tools, Undo and par. What a full field does is in field.tests.
 import sim { always }
 import test_tabs { BrowserTab, css, open_tab, wait }
 import ./helpers {
@@ -164,17 +165,6 @@ test "an office can be built by the keys alone" {
   expect tab.texts(css("dialog kbd kbd")) == ["1", "2", "3", "4", "5", "Z", "I", "?"]
 }
 
-test "a held key changes a spot once" {
-  tab = open_link("build=maxxxx-xxxxxx-xxxxxx-xxxxxx-xxxxxx")
-  tab.click("Has just written")
-  tab.focus(spot(1, 2))
-  key = each("enter", "space")
-  tab.key_down(key)
-  for _ in 0..3 { tab.key_repeat(key) }
-  tab.key_up(key)
-  expect tab.address().starts_with("/?build=mAxxxx")
-}
-
 test "the subject is kept by a reload and by Undo, and typing it presses no shortcut" {
   tab = open_link("build={empty}")
   put(tab, "List", [(1, 1), (1, 2)])
@@ -184,29 +174,6 @@ test "the subject is kept by a reload and by Undo, and typing it presses no shor
   tab.click("Undo")
   tab.reload()
   expect tab.value("Subject") == subject and tab.count(css(".hub")) == 1
-}
-
-test "the subject stops at sixty characters, however many bytes each is" {
-  letter = each("e", "🦓")
-  tab = open_link("build={empty}")
-  if each(true, false) {
-    tab.type("Subject", letter.repeat(62))
-  } else {
-    tab.paste("Subject", letter.repeat(70))
-  }
-
-  expect tab.value("Subject") == letter.repeat(60)
-  tab.reload()
-  expect tab.value("Subject") == letter.repeat(60) and tab.is_visible("60 of 60 characters")
-}
-
-test "a full subject takes no more at its start, but a paste that replaces it is cut to fit" {
-  tab = open_link("build={empty}&subject={"e".repeat(60)}")
-  for key in ["home", "x"] { tab.press_in("Subject", key) }
-  expect tab.value("Subject") == "e".repeat(60)
-  tab.press("ctrl+a")
-  tab.paste("Subject", "o".repeat(70))
-  expect tab.value("Subject") == "o".repeat(60)
 }
 
 test "a copy is of the storm as it began, and has room for one more person" {

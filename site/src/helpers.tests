@@ -11,6 +11,9 @@ pub const yogurt = "omamox-Aaoaxx-xxmxxx-xooxxx-xxxxxx"
 // This has as many people and lists as can be built, and a par of 4.
 pub const fullest = "xaOaax-amomox-maAmox-omamax-xoxxxx"
 
+// This has the eighth storm's floor, which takes twenty rounds to die down after "Write to sales".
+pub const slow_to_die = "xmamxx-aOooxx-xOmaxx-oOoOxx-xmamxx"
+
 pub const empty = "xxxxxx-xxxxxx-xxxxxx-xxxxxx-xxxxxx"
 
 pub fn plan_of(marks: Str) -> Plan { Plan.read(marks) else panic("those marks are damaged") }

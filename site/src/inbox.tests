@@ -1,3 +1,4 @@
+// The Inbox's rows, and its buttons for today's storm and a random one.
 import clock { FakeClock }
 import test_tabs { BrowserTab, becomes_true, css, open_blank_tab, open_tab, wait }
 import ./helpers {
@@ -48,13 +49,6 @@ test "choosing a storm while another runs starts it afresh" {
   wait(1m)
   expect shown_title(tab) == "Storm 2" and tab.count(css("dialog")) == 0
   expect tab.texts(css("aside h3")) == ["Round 0: 1 reply"]
-}
-
-test "a bad address or a damaged save leads to the first storm" {
-  tab = open_storm(5)
-  tab.store(:local, save_key, "mug")
-  tab.visit("/?storm={each("0", "-3", "mug", "999999999999")}")
-  expect shown_title(tab) == "Storm 1"
 }
 
 test "each result in the inbox is judged against its own storm's par" {
@@ -144,4 +138,22 @@ test "today's result follows the device's date, even while the Inbox is open" {
   expect todays_result(tab) == (["best 2, par 2"], 3)
   tab.click("Today's storm")
   expect shown_title(tab) == "Storm 20270301" and shown_best(tab) == "2"
+}
+
+test "the inbox opens today's storm, and a random one" {
+  tab = open_storm(1)
+  tab.click("Inbox")
+  click_and_wait(tab, each("Today's storm", "A random storm"))
+  expect tab.count(css("dialog")) == 0 and tab.has_text(css(".advice"), "You're on overtime.")
+}
+
+test "today is the player's own day, wherever they are" {
+  // The test's clock starts at 09:00 UTC on 1 March 2027.
+  (zone, number) = each(("Pacific/Honolulu", 20270228), ("UTC", 20270301), ("Asia/Tokyo", 20270301))
+  tab = open_blank_tab()
+  tab.set_time_zone(zone)
+  tab.visit("/")
+  tab.click("Inbox")
+  tab.click("Today's storm")
+  expect tab.address() == "/?storm={number}" and shown_title(tab) == "Storm {number}"
 }

@@ -107,36 +107,6 @@ test "Undo keeps the names that were typed after the change that it takes back" 
   expect tab.value(name_field(1, 2)) == "Alma"
 }
 
-test "a name that's pasted is cut to eight characters, even over a full one" {
-  set_time_limit(2m)
-  (pasted, kept) = each(
-    ("Alexandra", "Alexandr"),
-    ("  Alexandra ", "Alexandr"),
-    ("Mary Jo Smith", "Mary Jo"),
-    ("🦓".repeat(9), "🦓".repeat(8)),
-  )
-  tab = open_link("build={cake}&names=Mohammed")
-  for field in [name_field(1, 2), name_field(1, 3)] {
-    tab.press_in(field, "ctrl+a")
-    tab.paste(field, pasted)
-    tab.focus("Subject")
-    expect tab.value(field) == kept
-  }
-
-  expect names(tab)[..2] == [kept, kept]
-}
-
-test "a name can be typed with spaces inside it, and a full one takes no more" {
-  tab = open_link("build={cake}")
-  field = name_field(1, 3)
-
-  // Outside a field, Z, I and 5 would be shortcuts.
-  tab.type(field, " zi 5  ?xyz")
-  expect tab.value(field) == "zi 5  ?x" and tab.attribute("List", "aria-pressed") == "true"
-  for key in ["home", "q"] { tab.press(key) }
-  expect tab.value(field) == "zi 5  ?x" and tab.address().ends_with("&names=-zi%205%20%20%3Fx")
-}
-
 // Looks in what's spoken and in tooltips too.
 fn mentions(tab: BrowserTab, name: Str) -> Bool {
   tab.screen().contains(name)

@@ -1,5 +1,5 @@
 import crc
-import test_tabs { css, open_blank_tab, wait }
+import test_tabs { css, wait }
 import ./game { Game }
 import ./helpers { click_and_wait, open_storm, report }
 import ./office
@@ -35,13 +35,6 @@ test "the story's last storm leads on to overtime" with test_tabs {
   expect tab.texts(css("aside h2")) == ["RE: The mug is missing again"]
 }
 
-test "the inbox opens today's storm, and a random one" with test_tabs {
-  tab = open_storm(1)
-  tab.click("Inbox")
-  click_and_wait(tab, each("Today's storm", "A random storm"))
-  expect tab.count(css("dialog")) == 0 and tab.has_text(css(".advice"), "You're on overtime.")
-}
-
 // Links and saved scores go by number, so a change to what a number gives has to be deliberate.
 test "storm 13 is the same in a browser as it has always been" with test_tabs {
   tab = open_storm(13)
@@ -56,26 +49,6 @@ test "storm 13 is the same in a browser as it has always been" with test_tabs {
   }
 
   expect report(tab) == ["Total silence, in 3 moves.", "That's par. It can't be done in fewer."]
-}
-
-test "today's storm is numbered by the date" with test_tabs {
-  tab = open_blank_tab()
-  tab.set_time_zone("UTC")
-  tab.visit("/")
-  tab.click("Inbox")
-  tab.click("Today's storm")
-  expect tab.address() == "/?storm={time.date(Clock.now())}".replace("-", "")
-}
-
-test "today is the player's own day, wherever they are" with test_tabs {
-  // The test's clock starts at 09:00 UTC on 1 March 2027.
-  (zone, number) = each(("Pacific/Honolulu", 20270228), ("Asia/Tokyo", 20270301))
-  tab = open_blank_tab()
-  tab.set_time_zone(zone)
-  tab.visit("/")
-  tab.click("Inbox")
-  tab.click("Today's storm")
-  expect tab.address() == "/?storm={number}" and tab.texts(css(".advice b")) == ["Storm {number}"]
 }
 
 // Writes a floor back as its plan, with a slash between rows.

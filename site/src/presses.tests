@@ -1,7 +1,7 @@
-// How many moves the player's presses make.
+// How many moves or changes the player's presses make.
 import random
 import test_tabs { BrowserTab, wait }
-import ./helpers { open_storm, report, shown_moves }
+import ./helpers { open_link, open_storm, report, shown_moves, spot }
 
 with test_tabs
 
@@ -81,4 +81,12 @@ test "a key that's held through a win doesn't go on to the next storm" {
   tab = open_storm(1)
   press_once(tab, "Write to kitchen", each(Press.enter, :space), [500ms, 500ms, 500ms])
   expect tab.is_focused("Next storm") and report(tab)[0] == "Total silence, in 1 move."
+}
+
+test "a held key changes a spot once" {
+  tab = open_link("build=maxxxx-xxxxxx-xxxxxx-xxxxxx-xxxxxx")
+  tab.click("Has just written")
+  tab.focus(spot(1, 2))
+  hold(tab, each("enter", "space"), 3)
+  expect tab.address().starts_with("/?build=mAxxxx")
 }

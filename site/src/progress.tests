@@ -1,7 +1,9 @@
+// What is saved of a win, and which best is then shown.
 import random
 import test_tabs { css, wait }
 import ./helpers {
-  Exit, click_and_wait, inbox_count, inbox_row, leave, open_storm, report, save_key, shown_best,
+  Exit, cake, click_and_wait, custom_save_key, inbox_count, inbox_row, leave, open_link, open_storm,
+  report, save_key, shown_best, slow_to_die, visit, yogurt,
 }
 import ./model { Model }
 import ./office { Move }
@@ -138,4 +140,55 @@ test "a save that can't be read shows no best, and is set aside whole by the nex
   click_and_wait(tab, "Write to kitchen")
   expect shown_best(tab) == "1" and tab.stored(:local, save_key) == `{"best":[[1,1]]}`
   expect tab.stored(:local, "{save_key}.unread") == damaged
+}
+
+test "a custom win is saved under its marks, and counts for no numbered storm" {
+  earlier = `{"best":[[1,3],[20270228,2]]}`
+  tab = open_storm(5)
+  tab.store(:local, save_key, earlier)
+  visit(tab, "office={cake}")
+  expect shown_best(tab) is none
+  click_and_wait(tab, "Write to kitchen")
+  expect report(tab)[0] == "Total silence, in 1 move." and shown_best(tab) == "1"
+  expect tab.stored(:local, save_key) == earlier
+  expect tab.stored(:local, custom_save_key) == `{"best":{"xAoxxx-omoxxx-xooxxx-xxxxxx-xxxxxx":1}}`
+
+  // The last has the same office, one spot to the right.
+  bests: List<(Text, Text?)> = [
+    ("office={cake}", "1"),
+    ("storm=1", "3"),
+    ("storm=20270228", "2"),
+    ("office={yogurt}", none),
+    ("office=xxAoxx-xomoxx-xxooxx-xxxxxx-xxxxxx", none),
+  ]
+  for (query, best) in bests {
+    visit(tab, query)
+    expect shown_best(tab) == best and inbox_count(tab) == ["11"]
+  }
+}
+
+test "tabs that win custom and numbered storms at the same time keep each other's results" {
+  (first, second, numbered) =
+    (open_link("office={cake}"), open_link("office={slow_to_die}"), open_storm(1))
+  second.click("Write to sales")
+  numbered.click("Remove Ana from kitchen")
+  first.click("Write to kitchen")
+  second.click("Step away")
+  numbered.click("Remove Gary from kitchen")
+  wait(1s)
+  expect [first, second, numbered].map(tab => shown_best(tab) else "none") == ["1", "none", "2"]
+  expect first.stored(:local, save_key) == `{"best":[[1,2]]}`
+  expect first.stored(:local, custom_save_key)
+    == `{"best":{"xAoxxx-omoxxx-xooxxx-xxxxxx-xxxxxx":1,"xmamxx-aOooxx-xOmaxx-oOoOxx-xmamxx":1}}`
+}
+
+test "a custom save that can't be read is set aside, and costs no numbered result" {
+  tab = open_storm(1)
+  tab.store(:local, save_key, `{"best":[[1,3]]}`)
+  tab.store(:local, custom_save_key, "mug")
+  visit(tab, "office={cake}")
+  expect shown_best(tab) is none and inbox_count(tab) == ["11"]
+  click_and_wait(tab, "Write to kitchen")
+  expect shown_best(tab) == "1" and tab.stored(:local, "{custom_save_key}.unread") == "mug"
+  expect tab.stored(:local, save_key) == `{"best":[[1,3]]}`
 }

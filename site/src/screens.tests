@@ -1,6 +1,6 @@
 // What a player can see, on screens of each size.
 import test_tabs { BoundingBox, BrowserTab, css, open_blank_tab, wait }
-import ./helpers { cake, empty, fullest, report, save_key, spot, visit, yogurt }
+import ./helpers { cake, empty, fullest, open_storm, report, save_key, spot, visit, yogurt }
 
 with test_tabs
 
@@ -337,4 +337,14 @@ test "a hint or a forecast that has a wide name fits the bar, at any size" {
   })
 
   expect faults == []
+}
+
+test "the widest office and the buttons fit on a phone" {
+  tab = open_storm(10)
+  tab.resize(360, 740)
+  tab.click("Step away")
+  tab.click("Skip ahead")
+  expect not tab.overflows_horizontally(css("html"))
+  button = tab.bounding_box("Back to your desk")
+  expect button.x + button.width < 360.0 and button.y + button.height < 740.0
 }

@@ -2,7 +2,8 @@
 import sim { always }
 import test_tabs { BrowserTab, css, open_blank_tab, wait }
 import ./helpers {
-  Exit, click_and_wait, inbox_count, inbox_row, leave, open_storm, report, save_key, shown_best,
+  Exit, click_and_wait, custom_save_key, inbox_count, inbox_row, leave, open_link, open_storm,
+  report, save_key, shown_best, slow_to_die,
 }
 
 with test_tabs
@@ -115,4 +116,26 @@ test "a tab holds back only its own win, while others win at the same time" {
   quick.click("Skip ahead")
   expect report(slow)[0] == "You're away from your desk."
     and inbox_row(slow, 8) == (["best 1, par 1"], 3)
+}
+
+test "a custom win is saved at once, and held back until it's announced or left" {
+  set_time_limit(2m)
+  tab = open_link("office={slow_to_die}")
+  for label in ["Write to sales", "Step away"] { tab.click(label) }
+  expect tab.stored(:local, custom_save_key) is not none and shown_best(tab) is none
+  if each(true, false) {
+    always(() => (shown_best(tab) == "1") == (tab.count(css(".won")) == 1), () => wait(20s))
+  } else {
+    tab.click("Undo")
+  }
+
+  expect shown_best(tab) == "1"
+}
+
+test "leaving an ending for the editor shows its win" {
+  tab = open_storm(8)
+  for label in ["Write to sales", "Step away"] { tab.click(label) }
+  expect inbox_count(tab) == ["12"]
+  tab.click("Edit a copy")
+  expect inbox_count(tab) == ["11"]
 }

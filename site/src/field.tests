@@ -1,6 +1,6 @@
 // What a name or a subject becomes when there's too much for its field.
 import test_tabs
-import ./helpers { cake, name_field, names, open_link }
+import ./helpers { cake, empty, name_field, names, open_link }
 
 with test_tabs
 
@@ -69,4 +69,57 @@ test "a space in front of a full name doesn't make the next letter a paste" {
   tab = open_link("build={cake}&names=Mohammed")
   for key in ["home", "space", "home", "x"] { tab.press_in(name_field(1, 2), key) }
   expect names(tab)[0] == "Mohammed"
+}
+
+test "the subject stops at sixty characters, however many bytes each is" {
+  letter = each("e", "🦓")
+  tab = open_link("build={empty}")
+  if each(true, false) {
+    tab.type("Subject", letter.repeat(62))
+  } else {
+    tab.paste("Subject", letter.repeat(70))
+  }
+
+  expect tab.value("Subject") == letter.repeat(60)
+  tab.reload()
+  expect tab.value("Subject") == letter.repeat(60) and tab.is_visible("60 of 60 characters")
+}
+
+test "a full subject takes no more at its start, but a paste that replaces it is cut to fit" {
+  tab = open_link("build={empty}&subject={"e".repeat(60)}")
+  for key in ["home", "x"] { tab.press_in("Subject", key) }
+  expect tab.value("Subject") == "e".repeat(60)
+  tab.press("ctrl+a")
+  tab.paste("Subject", "o".repeat(70))
+  expect tab.value("Subject") == "o".repeat(60)
+}
+
+test "a name that's pasted is cut to eight characters, even over a full one" {
+  set_time_limit(2m)
+  (pasted, kept) = each(
+    ("Alexandra", "Alexandr"),
+    ("  Alexandra ", "Alexandr"),
+    ("Mary Jo Smith", "Mary Jo"),
+    ("🦓".repeat(9), "🦓".repeat(8)),
+  )
+  tab = open_link("build={cake}&names=Mohammed")
+  for field in [name_field(1, 2), name_field(1, 3)] {
+    tab.press_in(field, "ctrl+a")
+    tab.paste(field, pasted)
+    tab.focus("Subject")
+    expect tab.value(field) == kept
+  }
+
+  expect names(tab)[..2] == [kept, kept]
+}
+
+test "a name can be typed with spaces inside it, and a full one takes no more" {
+  tab = open_link("build={cake}")
+  field = name_field(1, 3)
+
+  // Outside a field, Z, I and 5 would be shortcuts.
+  tab.type(field, " zi 5  ?xyz")
+  expect tab.value(field) == "zi 5  ?x" and tab.attribute("List", "aria-pressed") == "true"
+  for key in ["home", "q"] { tab.press(key) }
+  expect tab.value(field) == "zi 5  ?x" and tab.address().ends_with("&names=-zi%205%20%20%3Fx")
 }
