@@ -2,7 +2,7 @@
 import sim { always }
 import test_tabs { BrowserTab, css, open_tab, wait }
 import ./helpers {
-  click_and_wait, empty, names, open_link, open_storm, put, report, shown_par, spot, yogurt,
+  cake, click_and_wait, empty, names, open_link, open_storm, put, report, shown_par, spot, yogurt,
 }
 
 with test_tabs
@@ -199,4 +199,30 @@ test "a copy of any storm has its people, subject and par" {
   click_and_wait(tab, "Edit a copy")
   expect names(tab) == people and "RE: {tab.value("Subject")}" == subject
   expect status(tab) == "Par {par}"
+}
+
+test "the editor says what to do next, and labels the spots that are at fault" {
+  tab = open_link("build={empty}")
+  expect report(tab)[1] == "Someone has to send the first email."
+  put(tab, "List", [(1, 1)])
+  put(tab, "Answers anything", [(5, 6)])
+  expect report(tab)[1] == "The spots at fault are red."
+  expect tab.name_of(spot(1, 1)) == "Row 1, spot 1: the kitchen list, with 0 people"
+  expect tab.name_of(spot(5, 6)) == "Row 5, spot 6: Gary, answers anything, on no list"
+
+  put(tab, "List", [(5, 5)])
+  for tool in ["Answers exactly one", "Has just written"] { put(tab, tool, [(1, 2)]) }
+  expect report(tab) == ["This dies down by itself.", "Try more people who answer anything."]
+  expect tab.name_of(spot(1, 1)) == "Row 1, spot 1: the kitchen list, with 1 person"
+}
+
+test "coming back from Play starts the tool, the refusal and Undo afresh" {
+  tab = open_link("build={cake}")
+  put(tab, "Has just written", [(2, 1), (2, 1), (2, 2)])
+  expect report(tab) == ["Par 1", "Only a person can have just written."] and tab.is_enabled("Undo")
+  click_and_wait(tab, "Play")
+  tab.back()
+  wait(1s)
+  expect report(tab) == ["Par 1", "Play it, or dare a colleague to end it."]
+  expect tab.attribute("List", "aria-pressed") == "true" and tab.is_disabled("Undo")
 }

@@ -123,3 +123,18 @@ test "a name can be typed with spaces inside it, and a full one takes no more" {
   for key in ["home", "q"] { tab.press(key) }
   expect tab.value(field) == "zi 5  ?x" and tab.address().ends_with("&names=-zi%205%20%20%3Fx")
 }
+
+test "a paste of one letter goes into a full name, and a space at the end stays until it's left" {
+  tab = open_link("build={cake}&names=Mohammed")
+  field = name_field(1, 2)
+  for (key, kept) in [("end", "Mohammed"), ("home", "xMohamme")] {
+    tab.press_in(field, key)
+    tab.paste(field, "x")
+    expect tab.value(field) == kept
+  }
+
+  tab.type(field, "Jo ")
+  expect tab.value(field) == "Jo " and tab.address().ends_with("&names=Jo")
+  tab.focus("Subject")
+  expect tab.value(field) == "Jo"
+}

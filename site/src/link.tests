@@ -104,3 +104,12 @@ test "an office that's too hard can be mended and played, and Back returns to th
   tab.back()
   expect report(tab)[0] == "Par 4"
 }
+
+test "an office comes before an editor, and that before a numbered storm" {
+  tab = open_link("storm=3&build={yogurt}")
+  expect report(tab) == ["Par 2", "Play it, or dare a colleague to end it."]
+  visit(tab, "storm=3&build={yogurt}&office={cake}")
+  expect names(tab).size == 6
+    and tab.texts(css(".advice > *"))
+      == ["Custom storm", "Somebody built this office, and dares you to end its storm in 1 move."]
+}

@@ -137,3 +137,13 @@ test "the fullest office keeps the longest subject and names, however fast they'
   wait(3s)
   expect names(tab) == typed and shown_par(tab) == "4"
 }
+
+test "the same hint has the new name, once its person has been renamed" {
+  tab = open_link("office={yogurt}&names=---Priya")
+  for label in ["Write to sales", "Hint"] { click_and_wait(tab, label) }
+  expect report(tab)[0] == "Remove Priya from kitchen."
+  click_and_wait(tab, "Edit a copy")
+  tab.type(name_field(2, 1), "Jo")
+  for label in ["Play", "Write to sales", "Hint"] { click_and_wait(tab, label) }
+  expect report(tab)[0] == "Remove Jo from kitchen."
+}

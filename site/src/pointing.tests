@@ -231,3 +231,17 @@ test "a tooltip goes if the badge that the pointer was on goes from under it" {
   tab.hover(css("h1"))
   expect tab.count(css(".unread")) == 0 and tips(tab) == []
 }
+
+test "each example in How to play has a tooltip" {
+  tab = open_storm(1)
+  tab.click("How to play")
+  for at, told in [
+    "Pam answers anything, and has 3 unread. Is about to reply.",
+    "Ben answers exactly one message, and has 2 unread. Has too many to answer.",
+    "Mei answers exactly one message, and has 0 unread. Has just written, and is resting.",
+  ] {
+    tab.hover(css("dialog figure:nth-child({at + 1}) .person"))
+    wait(1s)
+    expect tips(tab) == [told]
+  }
+}

@@ -348,3 +348,23 @@ test "the widest office and the buttons fit on a phone" {
   button = tab.bounding_box("Back to your desk")
   expect button.x + button.width < 360.0 and button.y + button.height < 740.0
 }
+
+test "the bar, the thread and the office each change their layout at just one width" {
+  tab = open_storm(10)
+  for (width, bar_height) in [(1232, 96.0), (1231, 140.0)] {
+    tab.resize(width, 740)
+    expect bar_of(tab).height == bar_height
+  }
+
+  for (width, is_beside) in [(900, true), (899, false)] {
+    tab.resize(width, 740)
+    (stage, thread) = (tab.bounding_box(css(".stage")), tab.bounding_box(css("aside")))
+    expect (thread.x >= stage.x + stage.width) == is_beside
+    expect (thread.y >= stage.y + stage.height) == not is_beside
+  }
+
+  for (width, view_box) in [(600, "-503 -372 1006 744"), (599, "-372 -503 744 1006")] {
+    tab.resize(width, 740)
+    expect tab.attribute(css(".board"), "viewBox") == view_box
+  }
+}

@@ -31,3 +31,18 @@ test "the chart has a bar for each round, and joins the two that match" {
   expect tab.attribute(css(".chart .repeat"), "d") == "M80 15V5H144V15"
   expect tab.texts(css(".chart .match")) == ["Round 4 = round 2"]
 }
+
+test "the heading gains up to three REs, and each of the player's messages is a new plea" {
+  tab = open_storm(12)
+  for prefix in ["RE: ", "RE: RE: ", "RE: RE: RE: "] {
+    expect tab.texts(css("aside h2")) == ["{prefix}FOUND IT"]
+    click_and_wait(tab, "Write to kitchen")
+  }
+
+  expect tab.texts(css("aside h2")) == ["RE: RE: RE: FOUND IT"]
+  expect tab.texts(css("article.yours p")) == [
+    "Please stop replying.",
+    "Friendly reminder to please stop replying.",
+    "There is no need to acknowledge this.",
+  ]
+}
