@@ -4,11 +4,11 @@ import widgets/shortcuts { Command }
 import widgets/tooltips
 import ./board { Board }
 import ./controls { Controls, EditorControls }
+import ./draft { Draft }
 import ./editor { Compose, Tools }
 import ./help { Help, Legend }
 import ./honeycomb { Honeycomb }
 import ./inbox { Inbox }
-import ./link { Draft }
 import ./progress
 import ./route
 import ./session

@@ -1,8 +1,9 @@
 // The bar under the office, which says what's happening and has the buttons that suit it.
 import icons { Icon }
 import router
+import ./draft { Draft }
 import ./hint { Hint }
-import ./link { Draft }
+import ./link
 import ./par { Finding }
 import ./route
 import ./session
@@ -91,7 +92,7 @@ view MainButton() {
           "Next storm"<Icon name={icons.arrow_right}/>
         </a>
       } else {
-        <a class="button primary" href={Draft.copy_of(session.storm).build_address()} autofocus>
+        <a class="button primary" href={link.build_address(Draft.copy_of(session.storm))} autofocus>
           <Icon name={icons.pencil}/>"Edit a copy"
         </a>
       }
@@ -141,7 +142,7 @@ pub view EditorControls(draft: Draft) {
       <button
         class="primary"
         disabled={not @has_par}
-        on.click={router.push(draft.office_address())}
+        on.click={router.push(link.office_address(draft))}
       >
         <Icon name={icons.play}/>"Play"
       </button>

@@ -1,7 +1,7 @@
 // The editor's tools, and the email that will start the storm.
 import browser
 import icons { Icon }
-import ./link { Draft }
+import ./draft { Draft, longest_subject }
 import ./par
 import ./plan { Place, row_size }
 import ./roster { Name }
@@ -49,7 +49,7 @@ pub view Compose(draft: Draft) {
         value={@subject}
         on.input={workshop.set_subject(value, entry_of(event.handle, @subject, value))}
       />
-      <small>"{@subject.char_count()} of {link.longest_subject} characters"</small>
+      <small>"{@subject.char_count()} of {longest_subject} characters"</small>
     </header>
     if not draft.plan.people().is_empty() { <Names draft={draft}/> }
     <ol>

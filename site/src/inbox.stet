@@ -2,7 +2,8 @@
 import icons { Icon }
 import locale
 import router
-import ./link { Draft }
+import ./draft { Draft }
+import ./link
 import ./mugs { Mugs }
 import ./overtime
 import ./plan { Plan }
@@ -23,7 +24,7 @@ pub view Inbox(on.choose) {
   }
 
   fn build() {
-    router.push(Draft { plan: Plan.empty() }.build_address())
+    router.push(link.build_address(Draft { plan: Plan.empty() }))
     on.choose()
   }
 

@@ -1,10 +1,10 @@
 // Plays the largest offices on the page, and reads all that it shows back against the plain model.
 import random
 import test_tabs { BrowserTab, becomes_true, css, wait }
+import ./draft { Draft }
 import ./floor { Spot }
 import ./game { Game }
 import ./helpers { fullest, open_link, open_storm, plan_of, report }
-import ./link { Draft }
 import ./model { Model, Staff, Worker }
 import ./office { Move }
 import ./overtime

@@ -1,9 +1,10 @@
 // The storm that's being played, and all that the player can do to it.
 import router
+import ./draft { Draft }
 import ./forecast { Forecast }
 import ./game { Game, Verdict }
 import ./hint { Hint }
-import ./link { Draft }
+import ./link
 import ./office { Move }
 import ./overtime
 import ./par { Finding }
@@ -107,7 +108,7 @@ fn open_custom(draft: Draft) {
     open(draft.storm(moves))
   } else {
     close()
-    if route.finding is not none { router.replace(draft.build_address()) }
+    if route.finding is not none { router.replace(link.build_address(draft)) }
   }
 }
 

@@ -2,7 +2,8 @@
 import browser
 import widgets/dialog
 import widgets/toasts
-import ./link { Draft }
+import ./draft { Draft }
+import ./link
 
 // A test's browser always copies, so this port lets a test stand in one that won't.
 pub port Copier {
@@ -22,7 +23,7 @@ var uncopied: Text? = none
 pub action copy_link(draft: Draft) {
   restart if running
 
-  address = window.location.origin + window.location.pathname + draft.office_address().text()
+  address = window.location.origin + window.location.pathname + link.office_address(draft).text()
   if await Copier.write(address) is :copied {
     toasts.show("Link copied.", kind: :success, duration: 3s)
   } else {

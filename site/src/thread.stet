@@ -3,7 +3,8 @@ import icons { Icon }
 import unicode
 import ./chart { Chart }
 import ./chatter
-import ./link { Draft }
+import ./draft { Draft }
+import ./link
 import ./progress
 import ./round { Round }
 import ./session
@@ -56,7 +57,7 @@ view Offers() {
     }
     // Once a custom storm is won, this is the bar's main button.
     if not (@is_custom and session.announced == :silent) {
-      <a class="button small" href={@draft.build_address()}>
+      <a class="button small" href={link.build_address(@draft)}>
         <Icon name={icons.pencil}/>"Edit a copy"
       </a>
     }

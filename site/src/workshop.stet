@@ -2,7 +2,8 @@
 import router
 import unicode
 import extra/undo
-import ./link { Draft }
+import ./draft { Draft, longest_subject }
+import ./link
 import ./plan { Mark, Place }
 import ./roster { Name }
 import ./route
@@ -91,7 +92,7 @@ fn cut_to_fit(typed: Str, entry: Entry, before: Str, longest: Size) -> Text {
 
 pub fn set_subject(typed: Str, entry: Entry) {
   before = @draft else return
-  keep(Draft { ..before, subject: cut_to_fit(typed, entry, before.subject, link.longest_subject) })
+  keep(Draft { ..before, subject: cut_to_fit(typed, entry, before.subject, longest_subject) })
 }
 
 // Returns what the field should hold. That keeps a space at the end, since a word may follow it.
@@ -105,5 +106,5 @@ pub fn set_name(place: Place, typed: Str, entry: Entry) -> Text {
 
 fn keep(changed: Draft) {
   @refusal = none
-  router.replace(changed.build_address())
+  router.replace(link.build_address(changed))
 }
