@@ -2,11 +2,12 @@
 import browser
 import icons { Icon }
 import ./draft { Draft, longest_subject }
+import ./field { Change, NameEntry }
 import ./par
 import ./plan { Place, row_size }
 import ./roster { Name }
 import ./storm
-import ./workshop { Entry, Tool }
+import ./workshop { Tool }
 
 pub view Tools() {
   <div class="tools" role="group" aria-label="What a press on a spot does">
@@ -27,10 +28,14 @@ pub view Tools() {
   </div>
 }
 
-// Some phone keyboards paste as if they were typing, but typing adds one character at a time.
-fn entry_of(event: EventHandle, before: Str, after: Str) -> Entry {
-  is_paste = browser.event_of(event)?.as<InputEvent>()?.input_type == "insertFromPaste"
-  if is_paste or after.char_count() > before.char_count() + 1 { :paste } else { :typing }
+fn change_of(event: EventHandle, before: Str, after: Str) -> Change {
+  is_called_paste = browser.event_of(event)?.as<InputEvent>()?.input_type == "insertFromPaste"
+  Change { before, after, is_called_paste }
+}
+
+fn change_subject(change: Change) {
+  now = workshop.draft else return
+  workshop.set_subject(field.subject_after(now.subject, change))
 }
 
 pub view Compose(draft: Draft) {
@@ -47,7 +52,7 @@ pub view Compose(draft: Draft) {
         placeholder="(no subject)"
         autocomplete="off"
         value={@subject}
-        on.input={workshop.set_subject(value, entry_of(event.handle, @subject, value))}
+        on.input={change_subject(change_of(event.handle, @subject, value))}
       />
       <small>"{@subject.char_count()} of {longest_subject} characters"</small>
     </header>
@@ -84,11 +89,18 @@ view Names(draft: Draft) {
 
 // It's labeled by its spot, since the usual name would be a second one for the same person.
 view NameField(place: Place, name: Name, goes_by: Str) {
-  // The spaces at the ends of this stay until the field is left, or the name changes another way.
-  var typed = ""
+  // What has been entered since the field was last left.
+  var entry = NameEntry {}
 
-  live shown: Text = if Name.of(@typed) == name { @typed } else { name.text() }
+  live shown = @entry.text_for(name)
   live spot = "{place / row_size + 1}, spot {place % row_size + 1}"
+
+  // `name` is what was last drawn, which may be a change behind the draft.
+  fn change_name(change: Change) {
+    now = workshop.draft else return
+    @entry = field.name_after(now.name_at(place), change)
+    workshop.set_name(place, @entry.name)
+  }
 
   <label>
     <small>"Row {@spot}"</small>
@@ -98,8 +110,8 @@ view NameField(place: Place, name: Name, goes_by: Str) {
       autocomplete="off"
       spellcheck="false"
       value={@shown}
-      on.input={@typed = workshop.set_name(place, value, entry_of(event.handle, @shown, value))}
-      on.blur={@typed = ""}
+      on.input={change_name(change_of(event.handle, @shown, value))}
+      on.blur={@entry = NameEntry {}}
     />
   </label>
 }

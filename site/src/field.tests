@@ -138,3 +138,9 @@ test "a paste of one letter goes into a full name, and a space at the end stays 
   tab.focus("Subject")
   expect tab.value(field) == "Jo"
 }
+
+test "a full field takes a keyboard's correction, which isn't a typed letter, and is then cut" {
+  name = Name.of("Katerina") else panic("that name is too long")
+  change = Change { before: "Katerina", after: "Katharina", is_called_paste: false }
+  expect name_after(name, change).text == "Katharin"
+}

@@ -1,8 +1,7 @@
 // All that the player can do to the office that they're building.
 import router
-import unicode
 import extra/undo
-import ./draft { Draft, longest_subject }
+import ./draft { Draft, Subject }
 import ./link
 import ./plan { Mark, Place }
 import ./roster { Name }
@@ -25,7 +24,7 @@ var history = undo.History<Draft>.new(max_steps: Size.largest())
 
 pub live can_undo = @history.can_undo()
 
-live draft: Draft? = if route.destination is :build(draft) { draft } else { none }
+pub live draft: Draft? = if route.destination is :build(draft) { draft } else { none }
 
 // Each change replaces the address, so an address that comes any other way is another office.
 task start_afresh {
@@ -80,28 +79,14 @@ pub fn undo_change() {
   if @history.undo(edit earlier) { keep(now.undone_to(earlier)) }
 }
 
-pub type Entry = typing | paste
-
-// A field that's full takes no typed letter. A paste always goes in, and the whole is cut to fit.
-fn cut_to_fit(typed: Str, entry: Entry, before: Str, longest: Size) -> Text {
-  is_added_to = typed.size > before.size
-    and before.common_prefix(typed).size + before.common_suffix(typed).size >= before.size
-  is_refused = entry == :typing and is_added_to and before.char_count() == longest
-  if is_refused { before } else { typed.first_chars(longest) }
-}
-
-pub fn set_subject(typed: Str, entry: Entry) {
+pub fn set_subject(subject: Subject) {
   before = @draft else return
-  keep(Draft { ..before, subject: cut_to_fit(typed, entry, before.subject, longest_subject) })
+  keep(Draft { ..before, subject })
 }
 
-// Returns what the field should hold. That keeps a space at the end, since a word may follow it.
-pub fn set_name(place: Place, typed: Str, entry: Entry) -> Text {
-  before = @draft else return typed
-  trimmed = unicode.trim(typed)
-  kept = cut_to_fit(trimmed, entry, before.name_at(place).text(), roster.longest_name)
-  keep(before.with_name(place, Name.of(kept) else panic("a name was cut too long")))
-  if kept == trimmed { typed } else { kept }
+pub fn set_name(place: Place, name: Name) {
+  before = @draft else return
+  keep(before.with_name(place, name))
 }
 
 fn keep(changed: Draft) {
