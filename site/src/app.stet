@@ -3,9 +3,10 @@ import widgets/dialog
 import widgets/shortcuts { Command }
 import widgets/tooltips
 import ./board { Board }
-import ./controls { Controls, EditorControls }
 import ./draft { Draft }
 import ./editor { Compose, Tools }
+import ./editor_bar { EditorBar }
+import ./game_bar { GameBar }
 import ./help { Help, Legend }
 import ./honeycomb { Honeycomb }
 import ./inbox { Inbox }
@@ -88,7 +89,7 @@ view GameScreen() {
       <p class="advice"><b>{session.storm.title()}</b><span>{session.storm.advice}</span></p>
       <div class="floor"><Board key={session.storm.id}/><SilenceStamp/></div>
       <Legend/>
-      <Controls/>
+      <GameBar/>
     </section>
     <Thread/>
   </main>
@@ -103,7 +104,7 @@ view EditorScreen(draft: Draft) {
       </p>
       <div class="floor"><Honeycomb built={draft.plan} names={draft.names}/></div>
       <Tools/>
-      <EditorControls draft={draft}/>
+      <EditorBar draft={draft}/>
     </section>
     <Compose draft={draft}/>
   </main>

@@ -1,35 +1,25 @@
-// The bar under the office, which says what's happening and has the buttons that suit it.
+// The bar under a game, with its verdicts, forecasts and hints.
 import icons { Icon }
-import router
+import ./bar { Bar }
 import ./draft { Draft }
 import ./hint { Hint }
 import ./link
-import ./par { Finding }
-import ./route
 import ./session
-import ./share
 import ./stamp { EndlessStamp }
-import ./workshop
 
-pub view Controls() {
-  <div class="controls" tabindex="-1">
-    <div class="news">
-      <div class="report" role="status"><Report/></div>
-      <EndlessStamp/>
-    </div>
-    <div class="buttons">
-      <button disabled={not session.can_move} on.click={session.ask_for_hint()}>
-        <Icon name={icons.lightbulb}/>"Hint"
-      </button>
-      <button disabled={not session.can_undo} on.click={session.undo()}>
-        <Icon name={icons.undo_2}/>"Undo"
-      </button>
-      <button disabled={not session.can_undo} on.click={session.rewind(0)}>
-        <Icon name={icons.rotate_ccw}/>"Restart"
-      </button>
-      <MainButton/>
-    </div>
-  </div>
+pub view GameBar() {
+  <Bar report={Report} stamp={EndlessStamp}>
+    <button disabled={not session.can_move} on.click={session.ask_for_hint()}>
+      <Icon name={icons.lightbulb}/>"Hint"
+    </button>
+    <button disabled={not session.can_undo} on.click={session.undo()}>
+      <Icon name={icons.undo_2}/>"Undo"
+    </button>
+    <button disabled={not session.can_undo} on.click={session.rewind(0)}>
+      <Icon name={icons.rotate_ccw}/>"Restart"
+    </button>
+    <MainButton/>
+  </Bar>
 }
 
 view Report() {
@@ -114,51 +104,5 @@ view MainButton() {
         <Icon name={icons.coffee}/>"Step away"
       </button>
     }
-  }
-}
-
-pub view EditorControls(draft: Draft) {
-  live has_par = route.finding is some(:par(_))
-
-  <div class="controls" tabindex="-1">
-    <div class="news">
-      <div class="report" role="status">
-        (headline, remark) = verdict_on(route.finding)
-        <strong class.won={@has_par}>{headline}</strong>
-        if workshop.refusal is some(reason) {
-          <p class="refusal">{reason}</p>
-        } else {
-          <p>{remark}</p>
-        }
-      </div>
-    </div>
-    <div class="buttons">
-      <button disabled={not workshop.can_undo} on.click={workshop.undo_change()}>
-        <Icon name={icons.undo_2}/>"Undo"
-      </button>
-      <button disabled={not @has_par} on.click={share.copy_link(draft)}>
-        <Icon name={icons.link}/>"Copy link"
-      </button>
-      <button
-        class="primary"
-        disabled={not @has_par}
-        on.click={router.push(link.office_address(draft))}
-      >
-        <Icon name={icons.play}/>"Play"
-      </button>
-    </div>
-  </div>
-}
-
-fn verdict_on(finding: Finding?) -> (Text, Text) {
-  match finding {
-    none => ("Working out par…", "You can go on building.")
-    some(:unwired) =>
-      ("Everyone needs a list, and every list needs someone.", "The spots at fault are red.")
-    some(:nobody_wrote) => ("Nobody has just written.", "Someone has to send the first email.")
-    some(:dies_down) => ("This dies down by itself.", "Try more people who answer anything.")
-    some(:too_hard) =>
-      ("This takes more than {par.most_moves} moves.", "Try fewer people or wires.")
-    some(:par(moves)) => ("Par {moves}", "Play it, or dare a colleague to end it.")
   }
 }

@@ -4,37 +4,26 @@
 
 .news { position: relative; flex: 1 }
 .report { line-height: 1.3; overflow-wrap: anywhere }
-.report strong { font: 700 1.3rem / 1.3 var(--font-heading) }
-.report p { margin: 0.15rem 0 0; font-size: 0.9rem; color: var(--muted-foreground) }
-.won { color: var(--quiet) }
-.lost { color: var(--alarm) }
-.report .refusal { color: var(--alarm); font-weight: 600 }
-
-/* This leaves room for the Endless stamp. */
-.report .lost + p { min-height: 2.4rem; margin: 0 7rem 0 0 }
+.report :global(strong) { font: 700 1.3rem / 1.3 var(--font-heading) }
+.report :global(p) { margin: 0.15rem 0 0; font-size: 0.9rem; color: var(--muted-foreground) }
+.report :global(.won) { color: var(--quiet) }
 
 .buttons { display: flex; gap: 0.4rem }
-.buttons > * { min-height: 2.6rem; white-space: nowrap }
+.buttons > :global(*) { min-height: 2.6rem; white-space: nowrap }
 
 @media (width < 77rem), (height < 31.25rem) {
   .controls { flex-direction: column; align-items: stretch; gap: 0; height: calc(8.75rem + var(--second-line, 0px)); padding: 0.6rem }
-  .report strong { font-size: 1.15rem }
-  .buttons > * { flex: auto; padding-inline: 0.4rem }
+  .report :global(strong) { font-size: 1.15rem }
+  .buttons > :global(*) { flex: auto; padding-inline: 0.4rem }
 }
 
 @media (width < 30rem) {
   .buttons :global(svg) { display: none }
-  .buttons > * { padding-block: 0; font-size: 0.9rem; line-height: 1.1; white-space: normal }
+  .buttons > :global(*) { padding-block: 0; font-size: 0.9rem; line-height: 1.1; white-space: normal }
 }
 
 @media (height < 31.25rem) and (width >= 37.5rem) {
   .controls { top: 0; grid-area: 1 / 2 / -1; flex-direction: column; align-items: stretch; height: 13.25rem; padding: 0.6rem; border: 0; background: none }
   .buttons { display: grid; grid-template-columns: 1fr 1fr }
-  .buttons > * { padding-block: 0; line-height: 1.1; white-space: normal }
-}
-
-.for-fingers { display: none }
-
-@media (any-pointer: coarse) {
-  .for-fingers { display: inline; font-weight: 600 }
+  .buttons > :global(*) { padding-block: 0; line-height: 1.1; white-space: normal }
 }

@@ -1,0 +1,1 @@
+:global(.report) .refusal { color: var(--alarm); font-weight: 600 }
