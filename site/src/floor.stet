@@ -9,6 +9,8 @@ import ./office { Colleague, Office }
 // Neighbors in a row are two columns apart, and each row is shifted by one column from the last.
 pub data Spot { column: Int, row: Int }
 
+pub data Seat { desk: Spot, is_eager: Bool, has_written: Bool }
+
 pub data Floor {
   // Where each person sits, and where each list is drawn.
   desks: List<Spot>,
@@ -33,13 +35,13 @@ pub fn Floor.new(plan: Str) -> Floor {
     }
   }
 
-  var hubs = List<Spot>(), seats = List<(Spot, u8)>()
+  var hubs = List<Spot>(), seats = List<Seat>()
   for row, line in plan.lines() {
     for column, mark in line.bytes {
       match mark {
         ' ' => continue
         '#' => hubs.push(Spot { column, row })
-        'o' | 'O' | 'a' | 'A' => seats.push((Spot { column, row }, mark))
+        'o' | 'O' | 'a' | 'A' => seats.push(seat_at(Spot { column, row }, mark))
         else => panic("a floor plan has an unknown mark")
       }
     }
@@ -48,34 +50,43 @@ pub fn Floor.new(plan: Str) -> Floor {
   Floor.of(hubs, seats)
 }
 
-// Each seat has a person's mark, as in a floor plan.
-pub fn Floor.of(take hubs: List<Spot>, seats: [(Spot, u8)]) -> Floor {
-  claim result.opening.colleagues.size == seats.size
-  claim every person, (_, mark) in seats {
-    colleague = result.opening.colleagues[person]
-    (colleague.habit == :answers_anything) == (mark is 'a' | 'A')
-      and colleague.is_provoked() == (mark is 'A' | 'O')
-  }
+fn seat_at(desk: Spot, letter: u8) -> Seat {
+  claim result.is_eager == (letter is 'a' | 'A') and result.has_written == (letter is 'A' | 'O')
 
-  colleagues = seats.map(((desk, mark)) => colleague_at(desk, mark, hubs))
-  Floor { desks: seats.map(seat => seat.0), hubs, opening: Office { colleagues } }
+  Seat { desk, is_eager: letter is 'a' | 'A', has_written: letter is 'A' | 'O' }
 }
 
-fn colleague_at(desk: Spot, mark: u8, hubs: [Spot]) -> Colleague {
+pub fn Floor.of(take hubs: List<Spot>, seats: [Seat]) -> Floor {
+  claim result.opening.colleagues.size == seats.size
+  claim every person, seat in seats {
+    colleague = result.opening.colleagues[person]
+    (colleague.habit == :answers_anything) == seat.is_eager
+      and colleague.is_provoked() == seat.has_written
+  }
+
+  colleagues = seats.map(seat => colleague_at(seat, hubs))
+  Floor { desks: seats.map(seat => seat.desk), hubs, opening: Office { colleagues } }
+}
+
+fn colleague_at(seat: Seat, hubs: [Spot]) -> Colleague {
   claim every list: Size {
-    result.lists.has(list) == (list < hubs.size and hubs[list].is_next_to(desk))
+    result.lists.has(list) == (list < hubs.size and hubs[list].is_next_to(seat.desk))
   }
 
   var lists = List<Size>()
   for list, hub in hubs {
-    if hub.is_next_to(desk) { lists.push(list) }
+    if hub.is_next_to(seat.desk) { lists.push(list) }
   }
 
   Colleague {
-    habit: if mark is 'a' | 'A' { :answers_anything } else { :answers_exactly_one },
+    habit: if seat.is_eager { :answers_anything } else { :answers_exactly_one },
     lists,
-    unread: if mark is 'A' | 'O' { 1 } else { 0 },
+    unread: if seat.has_written { 1 } else { 0 },
   }
 }
+
+// The opening is the moment before round 0's mail. So someone who has just written, as the player
+// finds them, is someone who's about to reply there.
+pub fn Floor.has_written(self, person: Size) -> Bool { @opening.colleagues[person].is_provoked() }
 
 pub fn Floor.start(self) -> Office { @opening.after_replies() }

@@ -70,7 +70,7 @@ pub view Honeycomb(built: Plan, names: Roster) {
         <g transform={enlarged_at(@desks[number])}>
           <Person
             name={storm.name_on(@drawn, names, number)}
-            colleague={Colleague { ..colleague, unread: 0, is_resting: colleague.is_provoked() }}
+            colleague={Colleague { ..colleague, unread: 0, is_resting: @drawn.has_written(number) }}
             at={Point { x: 0.0, y: 0.0 }}
           />
         </g>
@@ -102,6 +102,6 @@ fn contents(drawn: Floor, names: Roster, place: Place) -> Text {
   habit = if colleague.habit == :answers_anything { "anything" } else { "exactly one" }
   lists = colleague.lists.map(list => list_names[list])
   where_on = if lists.is_empty() { "no list" } else { lists.join(" and ") }
-  written = if colleague.is_provoked() { ", has just written" } else { "" }
+  written = if drawn.has_written(number) { ", has just written" } else { "" }
   "{storm.name_on(drawn, names, number)}, answers {habit}, on {where_on}{written}"
 }

@@ -1,6 +1,6 @@
 // An office that a player builds, on a honeycomb of five rows of six spots. A link spells it as its
 // marks, such as "xAoxxx-omoxxx-xooxxx-xxxxxx-xxxxxx".
-import ./floor { Floor, Spot }
+import ./floor { Floor, Seat, Spot }
 
 pub const row_count = 5
 pub const row_size = 6
@@ -168,7 +168,12 @@ pub fn Plan.floor(self) -> Floor {
       }
   }
 
-  seats = @people().map(place => (spot_at(place), @spots[place].letter))
+  seats = @people().map(place => Seat {
+    desk: spot_at(place),
+    is_eager: @spots[place].is_eager,
+    has_written: @spots[place].has_written,
+  })
+
   Floor.of(@lists().map(spot_at), seats)
 }
 
@@ -197,7 +202,7 @@ pub fn Plan.copy_of(floor: Floor) -> Plan {
   for hub in floor.hubs { spots[place_of(hub)] = :list }
   for person, colleague in floor.opening.colleagues {
     spots[place_of(floor.desks[person])] =
-      Mark.person(colleague.habit == :answers_anything, colleague.is_provoked())
+      Mark.person(colleague.habit == :answers_anything, floor.has_written(person))
   }
 
   Plan.of(spots) catch _ { panic("a floor is over a limit") }
