@@ -4,7 +4,7 @@ import icons { Icon }
 import ./draft { Draft, longest_subject }
 import ./field { Change, NameEntry }
 import ./par
-import ./plan { Place, row_size }
+import ./plan { Place }
 import ./roster { Name }
 import ./storm
 import ./workshop { Tool }
@@ -93,7 +93,6 @@ view NameField(place: Place, name: Name, goes_by: Str) {
   var entry = NameEntry {}
 
   live shown = @entry.text_for(name)
-  live spot = "{place / row_size + 1}, spot {place % row_size + 1}"
 
   // `name` is what was last drawn, which may be a change behind the draft.
   fn change_name(change: Change) {
@@ -103,9 +102,9 @@ view NameField(place: Place, name: Name, goes_by: Str) {
   }
 
   <label>
-    <small>"Row {@spot}"</small>
+    <small>{plan.label_of(place)}</small>
     <input
-      aria-label="Name in row {@spot}"
+      aria-label="Name in {plan.label_of(place).lower_ascii()}"
       placeholder={goes_by}
       autocomplete="off"
       spellcheck="false"

@@ -50,7 +50,7 @@ pub view Honeycomb(built: Plan, names: Roster) {
         transform="translate({middle_of(place).x} {middle_of(place).y})"
         role="button"
         tabindex={if place == @cursor { 0 } else { -1 }}
-        aria-label="Row {place / row_size + 1}, spot {place % row_size + 1}: {contents(@drawn, names, place)}"
+        aria-label="{plan.label_of(place)}: {contents(@drawn, names, place)}"
         on.focus={@cursor = place}
         on.click={workshop.use_tool(place)}
         on.keydown={hear_key(event, place)}

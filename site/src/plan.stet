@@ -124,6 +124,9 @@ pub fn spot_at(place: Place) -> Spot {
   Spot { column: place % row_size * 2 + row % 2, row }
 }
 
+// What the player calls a spot. Rows and spots count from 1.
+pub fn label_of(place: Place) -> Text { "Row {place / row_size + 1}, spot {place % row_size + 1}" }
+
 fn Plan.places_of(self, fits: fn(Mark) -> Bool) -> List<Place> {
   var places = List<Place>()
   for place, mark in @spots {
