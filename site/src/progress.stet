@@ -9,9 +9,11 @@ live saved = storage.slot("please-stop-replying.scores", Scores<Int> {})
 // These are saved apart, since a tab that's still on an older page would drop them from that save.
 live saved_custom = storage.slot("please-stop-replying.custom-scores", Scores<Text> {})
 
-// Such a win is saved, but showing it would give its ending away.
-var held_back: Win<Int>? = none
-var held_back_custom: Win<Text>? = none
+type HeldBack = nothing | numbered(Win<Int>) | custom(Win<Text>)
+
+// Such a win is saved, but showing it would give its ending away. There's never a second, since
+// leaving an ending shows its win.
+var held_back = HeldBack.nothing
 
 // The numbers of the story's storms that haven't been won.
 pub live unsolved =
@@ -19,20 +21,23 @@ pub live unsolved =
 
 pub fn best(storm: StormId) -> Size? {
   match storm {
-    :numbered(number) => @saved.value.best_without(@held_back, number)
-    :custom(plan) => @saved_custom.value.best_without(@held_back_custom, plan.marks())
+    :numbered(number) => {
+      win: Win<Int>? = if @held_back is :numbered(held) { held } else { none }
+      @saved.value.best_without(win, number)
+    }
+    :custom(plan) => {
+      win: Win<Text>? = if @held_back is :custom(held) { held } else { none }
+      @saved_custom.value.best_without(win, plan.marks())
+    }
   }
 }
 
 // Saves a win at once, and holds it back in this tab until `show_win`.
 pub fn record(storm: StormId, moves: Size) {
-  match storm {
-    :numbered(number) => @held_back = @saved.change(it => it.record(number, moves))
-    :custom(plan) => @held_back_custom = @saved_custom.change(it => it.record(plan.marks(), moves))
+  @held_back = match storm {
+    :numbered(number) => :numbered(@saved.change(it => it.record(number, moves)))
+    :custom(plan) => :custom(@saved_custom.change(it => it.record(plan.marks(), moves)))
   }
 }
 
-pub fn show_win() {
-  @held_back = none
-  @held_back_custom = none
-}
+pub fn show_win() { @held_back = :nothing }
