@@ -1,5 +1,6 @@
-"""Drives the built site in Chromium, for what a page test can't do: set the browser's font size,
-and time a pause by the real clock."""
+"""Drives the built site in Chromium, for what a page test can't do: set the browser's font size
+(large_text.py), time a pause (pauses.py), and enter text as a phone's keyboard does
+(phone_keyboard.py)."""
 import contextlib
 import functools
 import http.server

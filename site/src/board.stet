@@ -10,7 +10,7 @@ import ./storm { list_names }
 
 var is_narrow = false
 
-live plan = Layout(session.storm.floor, @is_narrow)
+live layout = Layout(session.storm.floor, @is_narrow)
 
 task follow_window {
   loop {
@@ -24,30 +24,30 @@ pub view Board() {
 
   <svg
     class="board"
-    viewBox="{-@plan.width / 2.0} {-@plan.height / 2.0} {@plan.width} {@plan.height}"
+    viewBox="{-@layout.width / 2.0} {-@layout.height / 2.0} {@layout.width} {@layout.height}"
     role="group"
     aria-label="The office"
   >
-    for list, hub in @plan.hubs key list {
-      <Rug list={list} hub={hub} desks={session.shown.members(list).map(it => @plan.desks[it])}/>
+    for list, hub in @layout.hubs key list {
+      <Rug list={list} hub={hub} desks={session.shown.members(list).map(it => @layout.desks[it])}/>
     }
     if session.preview is some(forecast) {
       for next in forecast.next_wave {
-        <circle class="next-wave" cx={@plan.desks[next].x} cy={@plan.desks[next].y} r="70"/>
+        <circle class="next-wave" cx={@layout.desks[next].x} cy={@layout.desks[next].y} r="70"/>
       }
     }
-    for list in 0..@plan.hubs.size { <MailingList list={list}/> }
+    for list in 0..@layout.hubs.size { <MailingList list={list}/> }
     for number, colleague in session.shown.colleagues key number {
       <Person
         id="person-{number}"
         name={session.storm.name_of(number)}
         colleague={colleague}
-        at={@plan.desks[number]}
+        at={@layout.desks[number]}
         on.pointerenter={if not event.touch { @pointed_at = number }}
         on.pointerleave={@pointed_at = none}
       />
     }
-    <Mail plan={@plan}/>
+    <Mail layout={@layout}/>
   </svg>
   if @pointed_at is some(number) { <Introduction key={number} number={number}/> }
 }
@@ -95,17 +95,17 @@ pub view Hub(list: Size) {
 }
 
 view MailingList(list: Size) {
-  live hub = @plan.hubs[list]
+  live hub = @layout.hubs[list]
 
   <g class="list-{list}">
     // Someone who's been removed keeps a cut wire.
     for member in session.storm.floor.opening.members(list) {
       is_cut = not session.shown.allows(:remove(member, list))
-      <Wire from={@hub} to={@plan.desks[member]} is_cut={is_cut}/>
+      <Wire from={@hub} to={@layout.desks[member]} is_cut={is_cut}/>
     }
     <MoveButton move={:write(list)} at={@hub}><Hub list={list}/></MoveButton>
     for member in session.game.office().members(list) {
-      <MoveButton move={:remove(member, list)} at={@hub.toward(@plan.desks[member], 0.44)}>
+      <MoveButton move={:remove(member, list)} at={@hub.toward(@layout.desks[member], 0.44)}>
         <circle r="28" fill="transparent"/>
         <g class="scissors">
           <circle r="15"/>

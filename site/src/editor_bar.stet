@@ -30,7 +30,7 @@ pub view EditorBar(draft: Draft) {
 }
 
 view Report() {
-  (headline, remark) = verdict_on(route.finding)
+  (headline, remark) = headline_and_remark(route.finding)
 
   <strong class.won={@has_par}>{headline}</strong>
   if workshop.refusal is some(reason) {
@@ -40,7 +40,7 @@ view Report() {
   }
 }
 
-fn verdict_on(finding: Finding?) -> (Text, Text) {
+fn headline_and_remark(finding: Finding?) -> (Text, Text) {
   match finding {
     none => ("Working out par…", "You can go on building.")
     some(:unwired) =>

@@ -1,5 +1,6 @@
-// A floor plan puts desks and mailing lists on a honeycomb, and a list has everyone who sits next
-// to it. So lists overlap, and yet the wires that join them to their members never cross.
+// A floor puts desks and mailing lists on a honeycomb, and a list has everyone who sits next to it.
+// So lists overlap, and yet the wires that join them to their members never cross. The story's
+// floors are written as pictures:
 //
 //     o # A     # is a list, o answers exactly one message, and a answers anything.
 //      o a      A capital is someone who has just written.
@@ -25,7 +26,7 @@ pub fn Spot.is_next_to(self, other: Spot) -> Bool {
 }
 
 // People and lists are each numbered in reading order.
-pub fn Floor.new(plan: Str) -> Floor {
+pub fn Floor.new(picture: Str) -> Floor {
   // Everyone has a desk, and is on just the lists that are next to it.
   claim result.opening.colleagues.size == result.desks.size
   claim every person, desk in result.desks {
@@ -36,13 +37,13 @@ pub fn Floor.new(plan: Str) -> Floor {
   }
 
   var hubs = List<Spot>(), seats = List<Seat>()
-  for row, line in plan.lines() {
-    for column, mark in line.bytes {
-      match mark {
+  for row, line in picture.lines() {
+    for column, letter in line.bytes {
+      match letter {
         ' ' => continue
         '#' => hubs.push(Spot { column, row })
-        'o' | 'O' | 'a' | 'A' => seats.push(seat_at(Spot { column, row }, mark))
-        else => panic("a floor plan has an unknown mark")
+        'o' | 'O' | 'a' | 'A' => seats.push(seat_at(Spot { column, row }, letter))
+        else => panic("a floor's picture has an unknown letter")
       }
     }
   }

@@ -47,7 +47,7 @@ view Report() {
       <strong>"{session.storm.describe(forecast.move)}?"</strong>
       <p>{forecast.summary()}<span class="for-fingers">" Tap again to do it."</span></p>
     }
-    :raging if session.suggestion is some(suggestion) => <Advice suggestion={suggestion}/>
+    :raging if session.suggestion is some(suggestion) => <HintReport suggestion={suggestion}/>
     :raging => {
       typing = session.game.office().provoked().size
       <strong>"{typing.with_noun("colleague is", "colleagues are")} typing…"</strong>
@@ -56,7 +56,7 @@ view Report() {
   }
 }
 
-view Advice(suggestion: Hint) {
+view HintReport(suggestion: Hint) {
   match suggestion {
     :make(move, total_moves) => {
       total = total_moves.with_noun("move", "moves")

@@ -2,13 +2,13 @@
 import ./layout { Layout, Point }
 import ./session
 
-pub view Mail(plan: Layout) {
+pub view Mail(layout: Layout) {
   <g aria-hidden="true" class.hurried={session.is_hurried} key={session.latest.number}>
     if session.beat == :moving and session.latest.move is some(:write(list)) {
-      hub = plan.hubs[list]
+      hub = layout.hubs[list]
       <g class="yours">
         for member in session.latest.deciding.members(list) {
-          desk = plan.desks[member]
+          desk = layout.desks[member]
           <Envelope from={hub} via={hub.toward(desk, 0.5)} to={desk}/>
         }
       </g>
@@ -16,9 +16,9 @@ pub view Mail(plan: Layout) {
     if session.beat == :replying {
       for at, delivery in session.latest.deliveries() key at {
         <Envelope
-          from={plan.desks[delivery.sender]}
-          via={plan.hubs[delivery.list]}
-          to={plan.desks[delivery.reader]}
+          from={layout.desks[delivery.sender]}
+          via={layout.hubs[delivery.list]}
+          to={layout.desks[delivery.reader]}
           tilt={(delivery.sender * 3 % 7 - 3) * 9}
         />
       }

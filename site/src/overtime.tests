@@ -51,7 +51,7 @@ test "storm 13 is the same in a browser as it has always been" with test_tabs {
   expect report(tab) == ["Total silence, in 3 moves.", "That's par. It can't be done in fewer."]
 }
 
-// Writes a floor back as its plan, with a slash between rows.
+// Writes a floor back as its picture, with a slash between rows.
 fn picture_of(floor: Floor) -> Text {
   var marks = floor.hubs.map(hub => (hub, "#"))
   for person, colleague in floor.opening.colleagues {
@@ -73,7 +73,7 @@ fn picture_of(floor: Floor) -> Text {
 fn puzzle_at(number: Int) -> Text {
   puzzle = find(number) else panic("no such storm")
 
-  // The plan leaves nothing of the floor out.
+  // The picture leaves nothing of the floor out.
   expect Floor(picture_of(puzzle.floor).replace("/", "\n")) == puzzle.floor
   "par {puzzle.par}: {picture_of(puzzle.floor)}"
 }

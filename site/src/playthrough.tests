@@ -406,7 +406,7 @@ test "a storm that's watched to its end stops at the same round as the model" {
   sitting.expect_all()
 }
 
-// This one is worked out by hand from the floor plan, so it needs no model.
+// This one is worked out by hand from the floor's picture, so it needs no model.
 test "the largest office opens with its first three replies delivered" {
   tab = open_storm(12)
   expect tab.texts(css(".hub")) == ["kitchen", "sales", "design", "legal", "social", "payroll"]

@@ -152,13 +152,13 @@ pub fn ask_for_hint() {
   @suggestion = hint.recall_or_find(edit @last_hint, @game, @storm.par)
 }
 
-fn forget_plans() {
+fn clear_aim_and_hint() {
   @aim = none
   @suggestion = none
 }
 
 pub fn play(move: Move) {
-  forget_plans()
+  clear_aim_and_hint()
   if not (@can_move and @game.play(move)) { return }
   save_any_win()
   act_out_round()
@@ -199,7 +199,7 @@ fn settle() {
 pub fn step_away() {
   if not @can_move { return }
   @is_away = true
-  forget_plans()
+  clear_aim_and_hint()
   @game.run_alone()
   save_any_win()
   act_out_round()
@@ -228,7 +228,7 @@ pub fn undo() {
 
 pub fn rewind(move_count: Size) {
   @is_away = false
-  forget_plans()
+  clear_aim_and_hint()
   @game.rewind(move_count)
   progress.show_win()
   settle()
