@@ -6,6 +6,7 @@
   --ink: #27243a;
   --paper: #f3eddf;
   --sheet: #fffdf8;
+  --sticky-note: #fff5cf;
   --rule: #e2dac6;
   --alarm: #cf2e3c;
   --typing: #ffd84d;
@@ -18,11 +19,11 @@ html, body, .app { background: var(--paper); color: var(--ink) }
 h2 { font-family: var(--font-heading) }
 button:not(.ghost), .button { border: 2px solid var(--ink); border-radius: 0.6rem; font-weight: 600 }
 button:not(.ghost, .primary) { background: white }
-button:not(.ghost, .primary, :disabled):hover { background: #fff5cf }
+button:not(.ghost, .primary, :disabled):hover { background: var(--sticky-note) }
 
 /* At the foot of the window, a toast would cover the bar's buttons. */
 .toasts { --toasts-inset: 4rem 1rem auto auto }
-.toast { border: 2px solid var(--ink); background: #fff5cf; font-weight: 600 }
+.toast { border: 2px solid var(--ink); background: var(--sticky-note); font-weight: 600 }
 
 /* What floats above the office lets the pointer through, and gives way to a move that it reaches. */
 .floating-panel, .toasts, .toast { pointer-events: none }

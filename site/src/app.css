@@ -8,7 +8,7 @@ main { flex: 1; min-height: 0; display: grid; grid-template: minmax(0, 1fr) / mi
 .stage { display: flex; flex-direction: column; background: var(--sheet); border: 2px solid var(--ink); border-radius: 1rem; overflow: clip }
 .floor { position: relative; flex: 1; min-height: 0; padding: 0.5rem; background: radial-gradient(var(--rule) 1px, transparent 1.5px) center / 22px 22px }
 
-.advice { display: flex; align-items: center; gap: 0.8rem; margin: 0; padding: 0.6rem 1rem; background: #fff5cf; border-bottom: 1px solid var(--rule); font-size: 0.95rem; line-height: 1.3 }
+.advice { display: flex; align-items: center; gap: 0.8rem; margin: 0; padding: 0.6rem 1rem; background: var(--sticky-note); border-bottom: 1px solid var(--rule); font-size: 0.95rem; line-height: 1.3 }
 .advice b { flex: none; padding: 0.2rem 0.6rem; border-radius: 1rem; background: var(--ink); color: white; font-size: 0.85rem }
 .waiting { padding: 0 0.45rem; border-radius: 1rem; background: var(--alarm); color: white; font-size: 0.8rem; font-weight: 700 }
 
@@ -38,11 +38,6 @@ main.notice { display: flex; flex-direction: column; align-items: center; justif
 @media (width < 37.5rem) {
   .building { height: auto }
   .building .floor { flex: none }
-}
-
-/* A long name can take the headline in the bar onto a second line. */
-@media (width < 30rem) {
-  .named { --second-line: 1.5rem }
 }
 
 /* On a phone that's on its side, the controls go beside the office. */

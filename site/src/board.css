@@ -12,8 +12,7 @@
 .scissors { color: var(--list) }
 .scissors > circle { fill: white; stroke: var(--list); stroke-width: 2.5 }
 
-/* The margin keeps a move that the keyboard reaches from under the bar of controls. */
-.move { scroll-margin-bottom: calc(9rem + var(--second-line, 0px)); cursor: pointer; outline: none; touch-action: manipulation; -webkit-tap-highlight-color: transparent }
+.move { cursor: pointer; outline: none; touch-action: manipulation; -webkit-tap-highlight-color: transparent }
 .move[aria-disabled="true"] { cursor: default; opacity: 1 }
 .move[aria-disabled="true"] .scissors { opacity: 0 }
 .move:focus-visible g > circle { stroke: var(--ink); stroke-width: 5 }

@@ -4,7 +4,7 @@
 ol { margin: 0; padding: 0; list-style: none }
 li { margin: 0; border-bottom: 1px solid var(--rule) }
 li a { display: flex; align-items: center; gap: 0.7rem; padding: 0.5rem; color: var(--ink); text-decoration: none; font-weight: 400 }
-li a:hover, li a[aria-current] { background: #fff5cf }
+li a:hover, li a[aria-current] { background: var(--sticky-note) }
 
 .place { flex: none; width: 1.7rem; border-radius: 50%; background: var(--quiet); color: white; font: 700 0.85rem / 1.7rem var(--font-sans); text-align: center }
 .subject { flex: 1; line-height: 1.2 }

@@ -6,7 +6,7 @@ h2 span { color: var(--alarm) }
 p { margin: 0; font-size: 0.9rem; line-height: 1.35 }
 .offers { display: flex; flex-wrap: wrap; gap: 0.4rem; margin-top: 0.6rem }
 .offers a { background: white }
-.offers a:hover { background: #fff5cf }
+.offers a:hover { background: var(--sticky-note) }
 
 dl { display: flex; flex-wrap: wrap; justify-content: space-between; column-gap: 0.5rem; margin: 0; padding: 0.4rem 1rem; border-block: 1px solid var(--rule); background: var(--sheet) }
 dl div { display: flex; align-items: baseline; gap: 0.4rem }
