@@ -2,6 +2,30 @@
 
 @palette { color: #2a5bd7; gray: warm }
 
+/* The layouts. A large window has the thread beside the office, and a bar of one row. Each line
+   below is a change from that, and the changes add up. The @media rules are in the sheets in src/,
+   beside what they change, and each is headed by its name from this list.
+
+   Name      Below              In           What changes, and why
+   laptop    77rem (1232px)     bar          The bar has two rows, or its words would be squeezed.
+   small     75rem (1200px)     editor       Each tool's label goes under its sign, so five fit a row.
+   tablet    56.25rem (900px)   app, thread  The thread goes below, to leave the office its width.
+   phone     37.5rem (600px)    app, help    The editor and the key shrink, to save height.
+   narrow    30rem (480px)      bar, inbox   The buttons drop their icons, a storm with names has a
+                                             taller bar, and the Inbox puts a result under its
+                                             subject, since none of those would fit across.
+   tiny      23.4375rem (375px) thread       Moves, Par, Best and Replies shrink, to share a row.
+   low       31.25rem (500px)   app, bar,    The bar has two rows, and the thread a fixed height. Unless
+             in height          thread       it's also a phone's width, the thread goes below and the
+                                             bar beside the office, which it would otherwise cover.
+
+   These are in rem, like the sizes that they make room for, so they move with the browser's font
+   size. The pixels are for the usual 16. Two more changes are made elsewhere:
+   - Below 600 pixels, at any font size, src/board.stet stands a wide office on its end.
+   - At 48rem (768px) and below, Stet's look hides the top bar's `wide-only` words.
+
+   If you move one, move it in src/screens.tests, and in test/large_text.py if it's there. */
+
 :root {
   --ink: #27243a;
   --paper: #f3eddf;

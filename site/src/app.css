@@ -20,8 +20,7 @@ main.notice { display: flex; flex-direction: column; align-items: center; justif
 .title { display: flex; align-items: center; justify-content: space-between }
 .title h2 { margin: 0; font-size: 1.5rem }
 
-/* Every breakpoint is in rem, like the sizes that it makes room for, so that it moves with the
-   browser's font size. */
+/* Tablet. All the layouts are listed in style.css. */
 @media (width < 56.25rem) {
   .app { height: auto; padding: 0 0.5rem 0.5rem }
   header { gap: 0.15rem }
@@ -34,13 +33,13 @@ main.notice { display: flex; flex-direction: column; align-items: center; justif
   .floor { padding: 0.25rem }
 }
 
-/* The honeycomb is never stood on its end, so on a phone it needs less height than a game does. */
+/* Phone. The honeycomb is never stood on its end, so it needs less height than a game does. */
 @media (width < 37.5rem) {
   .building { height: auto }
   .building .floor { flex: none }
 }
 
-/* On a phone that's on its side, the controls go beside the office. */
+/* Low, as on a phone that's on its side. This makes a column for the bar. */
 @media (height < 31.25rem) and (width >= 37.5rem) {
   .app { height: auto }
   main { display: flex; flex-direction: column }

@@ -16,12 +16,14 @@
 .buttons { display: flex; gap: 0.4rem }
 .buttons > :global(*) { min-height: 2.6rem; white-space: nowrap }
 
+/* Laptop, or low. All the layouts are listed in style.css. */
 @media (width < 77rem), (height < 31.25rem) {
   .controls { flex-direction: column; align-items: stretch; gap: 0; height: var(--two-row-height); padding: 0.6rem }
   .report :global(strong) { font-size: 1.15rem }
   .buttons > :global(*) { flex: auto; padding-inline: 0.4rem }
 }
 
+/* Narrow. */
 @media (width < 30rem) {
   /* A long name can take the headline onto a second line. */
   :global(.stage.named) { --two-row-height: 10.25rem }
@@ -30,6 +32,7 @@
   .buttons > :global(*) { padding-block: 0; font-size: 0.9rem; line-height: 1.1; white-space: normal }
 }
 
+/* Low, and wider than a phone. The bar goes in the column that app.css makes for it. */
 @media (height < 31.25rem) and (width >= 37.5rem) {
   .controls { top: 0; grid-area: 1 / 2 / -1; flex-direction: column; align-items: stretch; height: 13.25rem; padding: 0.6rem; border: 0; background: none }
   .buttons { display: grid; grid-template-columns: 1fr 1fr }

@@ -8,13 +8,17 @@ import ./person { Person, introduce }
 import ./session
 import ./storm { list_names }
 
+// Below this width, a wide office stands on its end. Unlike the other layouts that style.css lists,
+// this is in pixels, since the drawing is scaled to fit and doesn't follow the font size.
+const narrow_below = 600
+
 var is_narrow = false
 
 live layout = Layout(session.storm.floor, @is_narrow)
 
 task follow_window {
   loop {
-    @is_narrow = Window.size().0 < 600
+    @is_narrow = Window.size().0 < narrow_below
     await Window.wait_for(["resize"])
   }
 }

@@ -19,6 +19,7 @@ h3 small { font: 400 0.8rem var(--font-sans); color: var(--muted-foreground) }
 ol { display: grid; gap: 0.3rem; margin: 0.9rem 1rem; padding-left: 1.3rem; font-size: 0.9rem; line-height: 1.35 }
 p { margin: 0.9rem 1rem; font-size: 0.85rem; line-height: 1.35; color: var(--muted-foreground) }
 
+/* Small. All the layouts are listed in style.css. */
 @media (width < 75rem) {
   .tools { flex-wrap: nowrap; gap: 0.2rem; padding-inline: 0.25rem }
   .tools button { flex: 0 1 7rem; flex-direction: column; justify-content: start; gap: 0.15rem; min-width: 0; height: auto; padding: 0.3rem 0.1rem; font-size: 0.7rem; line-height: 1.1; white-space: normal }

@@ -14,6 +14,7 @@ figcaption { font-size: 0.85rem; line-height: 1.25; color: var(--ink) }
 .picky { background: var(--ink) }
 .count { background: #6b6980 }
 
+/* Phone. All the layouts are listed in style.css. */
 @media (width < 37.5rem) {
   .legend { column-gap: 0.6rem; font-size: 0.72rem }
 }

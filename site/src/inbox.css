@@ -12,6 +12,7 @@ li a:hover, li a[aria-current] { background: var(--sticky-note) }
 .unsolved .subject { font-weight: 700 }
 small { white-space: nowrap; color: var(--muted-foreground) }
 
+/* Narrow. All the layouts are listed in style.css. */
 @media (width < 30rem) {
   li a { display: grid; grid-template-columns: auto 1fr auto; row-gap: 0; padding-inline: 0 }
   .place, li :global(.mugs) { grid-row: span 2 }

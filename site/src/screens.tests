@@ -4,10 +4,11 @@ import ./helpers { cake, empty, fullest, open_storm, report, save_key, spot, vis
 
 with test_tabs
 
-// Common phones and tablets, and both sides of each width at which the styles change.
-const widths = [
-  320, 344, 360, 375, 390, 419, 420, 430, 479, 480, 599, 600, 899, 900, 1199, 1200, 1231, 1232,
-]
+// Each is the least width of one of the layouts that style.css lists.
+const breakpoints = [375, 480, 600, 769, 900, 1200, 1232]
+
+// Common phones, and both sides of each breakpoint.
+const widths: List<Int> = [320, 344, 360, 390, 430] + breakpoints.flat_map(it => [it - 1, it])
 
 // Small phones, two on their sides, a laptop's browser, and that again at twice the size.
 const short_screens = [(320, 568), (375, 553), (844, 390), (932, 430), (1280, 560), (640, 280)]

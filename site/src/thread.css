@@ -25,11 +25,13 @@ article.yours { margin: 0.4rem 0 0.3rem 2rem; padding: 0.45rem 0.7rem; backgroun
 
 @keyframes arrive { from { opacity: 0 } }
 
+/* Tiny. All the layouts are listed in style.css. */
 @media (width < 23.4375rem) {
   dl div { gap: 0.25rem }
   dd { font-size: 1.15rem }
 }
 
+/* Tablet, or low. */
 @media (width < 56.25rem), (height < 31.25rem) {
   .messages { flex: none; height: 18rem }
 }
