@@ -27,6 +27,16 @@ test "one message silences the first storm, and Undo brings it back" {
   expect report(tab)[0] == "5 colleagues are typing…"
 }
 
+test "the example in README.md goes as it says" {
+  tab = open_storm(3)
+  expect report(tab)[0] == "4 colleagues are typing…"
+  click_and_wait(tab, "Write to kitchen")
+  expect report(tab)[0] == "1 colleague is typing…"
+  tab.click("Step away")
+  wait(5s)
+  expect report(tab)[0] == "Total silence, in 1 move."
+}
+
 test "a removal cuts one wire, and the leaver's reply reaches nobody" {
   tab = open_storm(1)
   click_and_wait(tab, "Remove Ana from kitchen")
